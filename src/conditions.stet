@@ -1,0 +1,65 @@
+part of contracts
+
+// What a contract asks of something. A Rule only names a test, and is usually a variant of the
+// user's, such as `type SizeRule = non_empty | at_most(Int)`.
+//
+// Parts are evaluated from left to right, and only until the answer is known. So a rule can take
+// for granted the ones before it in an `all_of`, and the premise of a `when`.
+pub type Condition<Rule> =
+  | always
+  | rule(Rule)
+  | all_of(List<Condition<Rule>>)
+  | any_of(List<Condition<Rule>>)
+  | opposite(Condition<Rule>)
+  | when(Condition<Rule>, Condition<Rule>)  // If the first is met, the second has to be.
+
+// The condition that all of these rules hold.
+pub fn rules<Rule: Copy>(required: [Rule]) -> Condition<Rule> {
+  :all_of(required.map(rule => Condition.rule(rule)))
+}
+
+// Returns the part that's to blame if the condition isn't met, and none if it is. That's the first
+// unmet part of an `all_of`, or the consequence of a `when`. No single part of an `any_of` or an
+// `opposite` is at fault, so those are returned whole.
+pub fn Condition.unmet_part<Rule, E>(
+  self,
+  holds: readonly fn(Rule) -> Bool fails E,
+) -> read Condition<Rule>? fails E {
+  from self
+
+  match self {
+    :always => none
+    :rule(rule) => if holds(rule) { none } else { self }
+    :all_of(parts) => {
+      for part in parts {
+        if part.unmet_part(holds) is some(unmet) { return unmet }
+      }
+
+      none
+    }
+    :any_of(parts) => {
+      for part in parts {
+        if part.unmet_part(holds) is none { return none }
+      }
+
+      self
+    }
+    :opposite(inner) => if inner.unmet_part(holds) is none { self } else { none }
+    :when(premise, consequence) => {
+      if premise.unmet_part(holds) is none { consequence.unmet_part(holds) } else { none }
+    }
+  }
+}
+
+Condition<Rule: Shown> is Shown {
+  fn text(self) -> Text {
+    match self {
+      :always => "always"
+      :rule(rule) => "{rule}"
+      :all_of(parts) => "all_of({parts.map(part => "{part}").join(", ")})"
+      :any_of(parts) => "any_of({parts.map(part => "{part}").join(", ")})"
+      :opposite(inner) => "opposite({inner})"
+      :when(premise, consequence) => "when({premise}, {consequence})"
+    }
+  }
+}
