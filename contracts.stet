@@ -5,4 +5,4 @@
 
 pub module
 
-part src/conditions
+part src/conditions, src/blame, src/values

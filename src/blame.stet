@@ -1,0 +1,98 @@
+part of contracts
+
+// The two sides of an interface. The provider implements it, and the client uses it. The same
+// Parties serve for every contract in the interface, since each one's Place says who owes what.
+pub data Parties { provider: Text, client: Text }
+
+pub type Role = provider | client
+
+pub fn Role.other(self) -> Role {
+  match self {
+    :provider => :client
+    :client => :provider
+  }
+}
+
+pub fn Parties.name_of(self, role: Role) -> Str {
+  match role {
+    :provider => @provider
+    :client => @client
+  }
+}
+
+// Where something sits in an interface. `root` names what the provider offers, and the steps lead
+// from there to this value, function, sequence or object.
+pub data Place { root: Text, steps: List<Step> }
+
+pub type Step = argument(Text) | result(Text)
+
+// The place of something that the provider offers directly.
+pub fn Place.new(root: Str) -> Place { Place { root, steps: [] } }
+
+// The place of something that's passed to the function at this place, such as a callback. It comes
+// from that function's caller, so the roles swap.
+pub fn Place.argument(self, name: Str) -> Place { @then(:argument(name)) }
+
+// The place of something that the function at this place returns.
+pub fn Place.result(self, name: Str) -> Place { @then(:result(name)) }
+
+fn Place.then(self, take step: Step) -> Place { Place { root: @root, steps: @steps + [step] } }
+
+// Who supplies what's at this place. The other party uses it.
+pub fn Place.supplier(self) -> Role {
+  if @steps.count(step => step is :argument(_)) % 2 == 0 { :provider } else { :client }
+}
+
+Place is Shown {
+  fn text(self) -> Text {
+    var path = copy @root
+    for step in @steps {
+      path.add(match step {
+        :argument(name) => " > argument {name}"
+        :result(name) => " > result {name}"
+      })
+    }
+
+    path
+  }
+}
+
+// Which part of a contract was broken.
+pub type Promise = value
+
+// What a report calls the thing that was checked.
+fn Promise.subject(self) -> Text {
+  match self {
+    :value => "the value"
+  }
+}
+
+// What every checked call fails with when a promise is broken.
+pub data Violation {
+  culprit: Text,
+  victim: Text,
+  // The culprit's role in Parties, which tells the two apart even if they share a name.
+  role: Role,
+  place: Place,
+  promise: Promise,
+  condition: Text,  // The part of the condition that wasn't met.
+}
+
+Violation is Shown {
+  fn text(self) -> Text {
+    subject = @promise.subject()
+    "{@culprit} broke a promise to {@victim} at {@place}: {subject} fails {@condition}"
+  }
+}
+
+fn blame(parties: Parties, place: Place, promise: Promise, unmet: any Shown) -> Violation {
+  role = place.supplier()
+  Violation {
+    culprit: parties.name_of(role),
+    victim: parties.name_of(role.other()),
+    role,
+    place,
+    promise,
+    condition: "{unmet}",
+  }
+}
