@@ -5,4 +5,4 @@
 
 pub module
 
-part src/conditions, src/blame, src/values
+part src/conditions, src/blame, src/values, src/functions

@@ -58,12 +58,22 @@ Place is Shown {
 }
 
 // Which part of a contract was broken.
-pub type Promise = value
+pub type Promise = value | precondition | postcondition
+
+// Who owes this promise, about the thing at `place`.
+fn Promise.owed_by(self, place: Place) -> Role {
+  match self {
+    :precondition => place.supplier().other()
+    :value | :postcondition => place.supplier()
+  }
+}
 
 // What a report calls the thing that was checked.
 fn Promise.subject(self) -> Text {
   match self {
     :value => "the value"
+    :precondition => "the argument"
+    :postcondition => "the result"
   }
 }
 
@@ -86,7 +96,7 @@ Violation is Shown {
 }
 
 fn blame(parties: Parties, place: Place, promise: Promise, unmet: any Shown) -> Violation {
-  role = place.supplier()
+  role = promise.owed_by(place)
   Violation {
     culprit: parties.name_of(role),
     victim: parties.name_of(role.other()),
