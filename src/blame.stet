@@ -24,7 +24,7 @@ pub fn Parties.name_of(self, role: Role) -> Str {
 // from there to this value, function, sequence or object.
 pub data Place { root: Text, steps: List<Step> }
 
-pub type Step = argument(Text) | result(Text)
+pub type Step = argument(Text) | result(Text) | item(Text)
 
 // The place of something that the provider offers directly.
 pub fn Place.new(root: Str) -> Place { Place { root, steps: [] } }
@@ -35,6 +35,9 @@ pub fn Place.argument(self, name: Str) -> Place { @then(:argument(name)) }
 
 // The place of something that the function at this place returns.
 pub fn Place.result(self, name: Str) -> Place { @then(:result(name)) }
+
+// The place of something that the sequence at this place yields, if it has a contract of its own.
+pub fn Place.item(self, name: Str) -> Place { @then(:item(name)) }
 
 fn Place.then(self, take step: Step) -> Place { Place { root: @root, steps: @steps + [step] } }
 
@@ -50,6 +53,7 @@ Place is Shown {
       path.add(match step {
         :argument(name) => " > argument {name}"
         :result(name) => " > result {name}"
+        :item(name) => " > item {name}"
       })
     }
 
@@ -58,13 +62,18 @@ Place is Shown {
 }
 
 // Which part of a contract was broken.
-pub type Promise = value | precondition | postcondition
+pub type Promise =
+  | value
+  | precondition
+  | postcondition
+  | item(Size)  // With the item's position, counting from 0.
+  | end(Size)   // With the number of items that came before the end.
 
 // Who owes this promise, about the thing at `place`.
 fn Promise.owed_by(self, place: Place) -> Role {
   match self {
     :precondition => place.supplier().other()
-    :value | :postcondition => place.supplier()
+    :value | :postcondition | :item(_) | :end(_) => place.supplier()
   }
 }
 
@@ -74,6 +83,8 @@ fn Promise.subject(self) -> Text {
     :value => "the value"
     :precondition => "the argument"
     :postcondition => "the result"
+    :item(index) => "item {index}"
+    :end(count) => "the end after {count.with_noun("item", "items")}"
   }
 }
 

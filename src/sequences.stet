@@ -1,0 +1,70 @@
+part of contracts
+
+// A contract on a lazy sequence. Its supplier owes `items` for each item, and `at_end` when it says
+// that there are no more. A consumer that stops early is owed nothing about the rest.
+pub data Sequence<ItemRule = NoRule, EndRule = NoRule> {
+  place: Place,
+  items: Condition<ItemRule> = :always,
+  at_end: Condition<EndRule> = :always,
+}
+
+// What a sequence's rules know of its past.
+pub data Seen<Memory = ()> {
+  count: Size,     // How many items the source gave earlier, including any that were rejected.
+  memory: Memory,  // What `remember` has kept of the items that were accepted.
+}
+
+// The progress of one pass through a sequence.
+pub type Cursor<ItemRule, EndRule, Memory = ()> {
+  contract: Sequence<ItemRule, EndRule>,
+  parties: Parties,
+  pub readonly seen: Seen<Memory>,
+}
+
+// Begins a pass, and pulls nothing. `memory` is what's remembered before the first item.
+pub fn Sequence.start<ItemRule: Copy, EndRule: Copy, Memory>(
+  self,
+  parties: Parties,
+  take memory: Memory = (),
+) -> Cursor<ItemRule, EndRule, Memory> {
+  Cursor { contract: self, parties, seen: Seen { count: 0, memory } }
+}
+
+// Two ways to remember: keep nothing, which is the default, or keep the previous item.
+pub fn keep_nothing<Item>(edit _memory: (), _item: Item) {}
+
+pub fn keep_last<Item: Copy>(edit memory: Item?, item: Item) {
+  from item
+
+  memory = item
+}
+
+// Calls `source` exactly once, and returns its answer if that keeps the contract. A rejected item
+// is dropped, and the next pull carries on after it.
+pub fn Cursor.pull<ItemRule: Shown, EndRule: Shown, Memory, Item, E>(
+  edit self,
+  items: readonly fn(ItemRule, Item, Seen<Memory>) -> Bool fails Violation | E = no_rules_of_two,
+  at_end: readonly fn(EndRule, Seen<Memory>) -> Bool fails Violation | E = no_rules,
+  remember: readonly fn(edit Memory, Item) = keep_nothing,
+  source: fn() -> Item? fails Violation | E,
+) -> Item? fails Violation | E {
+  index = @seen.count
+  item = source() else {
+    if @contract.at_end.unmet_part(rule => at_end(rule, @seen)) is some(unmet) {
+      fail blame(@parties, @contract.place, :end(index), unmet)
+    }
+
+    return none
+  }
+
+  // The item counts however its check ends, so that later ones are given their true positions.
+  unmet = @contract.items.unmet_part(rule => items(rule, item, @seen)) catch problem {
+    @seen.count += 1
+    fail problem
+  }
+
+  @seen.count += 1
+  if unmet is some(part) { fail blame(@parties, @contract.place, :item(index), part) }
+  remember(edit @seen.memory, item)
+  item
+}

@@ -1,0 +1,129 @@
+import contracts { Parties, Place, Seen, Sequence, Violation, keep_last, rules }
+
+type ItemRule = positive | rising
+type EndRule = at_least(Int)
+
+const parties = Parties { provider: "plugin", client: "host" }
+
+fn ids_at(place: Place) -> Sequence<ItemRule, EndRule> {
+  Sequence { place, items: rules([:positive, :rising]), at_end: :rule(:at_least(2)) }
+}
+
+const ids = ids_at(Place("ids"))
+const no_id: Int? = none
+
+fn item_holds(rule: ItemRule, id: Int, seen: Seen<Int?>) -> Bool {
+  match rule {
+    :positive => id > 0
+    :rising => seen.memory is not some(previous) or previous < id
+  }
+}
+
+fn end_holds(rule: EndRule, seen: Seen<Int?>) -> Bool {
+  :at_least(minimum) = rule
+  seen.count >= minimum
+}
+
+// Pulls once for each answer, carrying on after violations, and says how each pull ended.
+fn outcomes(place: Place, answers: [Int?]) -> List<Text> {
+  var cursor = ids_at(place).start(parties, no_id), pulls = 0
+  answers.map(answer => {
+    pulls_before = pulls
+    outcome = {
+      id = cursor.pull(item_holds, end_holds, keep_last, () => {
+        pulls += 1
+        answer
+      })
+
+      id.map(number => "{number}") else "end"
+    } catch violation {
+      "{violation.culprit} {violation.promise} {violation.condition}"
+    }
+
+    expect pulls == pulls_before + 1
+    outcome
+  })
+}
+
+test outcomes {
+  Place("ids"), [1, 5, none]                       => ["1", "5", "end"]
+  Place("ids"), [1]                                => ["1"]
+  Place("ids"), [1, none]                          => ["1", "plugin end(1) at_least(2)"]
+  Place("ids"), [3, 3]                             => ["3", "plugin item(1) rising"]
+  Place("ids"), [3, 1, 2, 4]                       => ["3", "plugin item(1) rising", "plugin item(2) rising", "4"]
+  Place("ids"), [1, 2, none, 3, none]              => ["1", "2", "end", "3", "end"]
+  Place("scan").result("ids"), [0]                 => ["plugin item(0) positive"]
+  Place("load").argument("ids"), [0, none]         => ["host item(0) positive", "host end(1) at_least(2)"]
+  Place("pages").item("ids"), [0]                  => ["plugin item(0) positive"]
+  Place("load").argument("pages").item("ids"), [0] => ["host item(0) positive"]
+}
+
+test "each pull ends as a plain reading of the contract says" (answers: List<i8?>) {
+  var expected = List<Text>(), highest = 0, count = 0
+  for answer in answers {
+    id = answer else {
+      expected.push(if count < 2 { "plugin end({count}) at_least(2)" } else { "end" })
+      continue
+    }
+
+    expected.push(
+      if id > highest {
+        "{id}"
+      } else {
+        "plugin item({count}) {if id <= 0 { "positive" } else { "rising" }}"
+      }
+    )
+
+    highest = max(highest, Int(id))
+    count += 1
+  }
+
+  expect outcomes(Place("ids"), answers.map(answer => answer.map(Int))) == expected
+}
+
+fn first_report(answer: Int?) -> Text {
+  var cursor = ids_at(Place("pages").item("ids")).start(parties, no_id)
+  _ = cursor.pull(item_holds, end_holds, keep_last, () => answer) catch e { return "{e}" }
+  "kept"
+}
+
+test first_report {
+  0    => "plugin broke a promise to host at pages > item ids: item 0 fails positive"
+  none => "plugin broke a promise to host at pages > item ids: the end after 0 items fails at_least(2)"
+}
+
+data Busy {}
+
+fn busy() -> Int { fail Busy {} }
+
+test "a source's failure isn't an item, but one whose check failed still is" {
+  var cursor = ids.start(parties, no_id)
+  expect cursor.pull(item_holds, end_holds, keep_last, () => busy()) fails Busy {}
+  expect cursor.seen == Seen { count: 0, memory: no_id }
+  expect cursor.pull((_, _, _) => busy() > 0, end_holds, keep_last, () => 7) fails Busy {}
+  expect cursor.seen == Seen { count: 1, memory: no_id }
+}
+
+fn is_new(_rule: Text, name: Text, seen: Seen<Set<Text>>) -> Bool { not seen.memory.has(name) }
+fn keep_all(edit names: Set<Text>, name: Text) { names.add(name) }
+
+test "the memory can be anything" {
+  contract = Sequence<Text> { place: Place("names"), items: :rule("distinct") }
+  var cursor = contract.start(parties, Set<Text>())
+  for name in ["a", "b"] {
+    expect cursor.pull(is_new, remember: keep_all, () => name) == name
+  }
+
+  expect cursor.pull(is_new, remember: keep_all, () => "a") fails Violation {
+    promise: :item(2),
+    ..,
+  }
+}
+
+unique type Ticket { number: Int }
+
+test "items that can't be copied pass through, with no memory" {
+  var cursor = Sequence<Text> { place: Place("tickets"), items: :rule("numbered") }.start(parties)
+  ticket = cursor.pull((_, item, seen) => item.number == seen.count, () => Ticket { number: 0 })
+  expect ticket?.number == 0
+}
