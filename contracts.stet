@@ -5,4 +5,4 @@
 
 pub module
 
-part src/conditions, src/blame, src/values, src/functions, src/sequences
+part src/conditions, src/blame, src/values, src/functions, src/sequences, src/iterators

@@ -32,12 +32,7 @@ pub fn Sequence.start<ItemRule: Copy, EndRule: Copy, Memory>(
 
 // Two ways to remember: keep nothing, which is the default, or keep the previous item.
 pub fn keep_nothing<Item>(edit _memory: (), _item: Item) {}
-
-pub fn keep_last<Item: Copy>(edit memory: Item?, item: Item) {
-  from item
-
-  memory = item
-}
+pub fn keep_last<Item: Copy + Owned>(edit memory: Item?, item: Item) { memory = item }
 
 // Calls `source` exactly once, and returns its answer if that keeps the contract. A rejected item
 // is dropped, and the next pull carries on after it.
