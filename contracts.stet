@@ -5,4 +5,4 @@
 
 pub module
 
-part src/conditions, src/blame, src/values, src/functions, src/sequences, src/iterators
+part src/conditions, src/blame, src/values, src/functions, src/sequences, src/iterators, src/objects

@@ -24,7 +24,7 @@ pub fn Parties.name_of(self, role: Role) -> Str {
 // from there to this value, function, sequence or object.
 pub data Place { root: Text, steps: List<Step> }
 
-pub type Step = argument(Text) | result(Text) | item(Text)
+pub type Step = argument(Text) | result(Text) | item(Text) | method(Text)
 
 // The place of something that the provider offers directly.
 pub fn Place.new(root: Str) -> Place { Place { root, steps: [] } }
@@ -38,6 +38,10 @@ pub fn Place.result(self, name: Str) -> Place { @then(:result(name)) }
 
 // The place of something that the sequence at this place yields, if it has a contract of its own.
 pub fn Place.item(self, name: Str) -> Place { @then(:item(name)) }
+
+// The place of a method of the object at this place, from which its callbacks and results are
+// placed.
+pub fn Place.method(self, name: Str) -> Place { @then(:method(name)) }
 
 fn Place.then(self, take step: Step) -> Place { Place { root: @root, steps: @steps + [step] } }
 
@@ -54,6 +58,7 @@ Place is Shown {
         :argument(name) => " > argument {name}"
         :result(name) => " > result {name}"
         :item(name) => " > item {name}"
+        :method(name) => " > method {name}"
       })
     }
 
@@ -66,14 +71,17 @@ pub type Promise =
   | value
   | precondition
   | postcondition
-  | item(Size)  // With the item's position, counting from 0.
-  | end(Size)   // With the number of items that came before the end.
+  | invariant
+  | invariant_on_entry  // The object was already broken when this method was called.
+  | item(Size)          // With the item's position, counting from 0.
+  | end(Size)           // With the number of items that came before the end.
 
 // Who owes this promise, about the thing at `place`.
 fn Promise.owed_by(self, place: Place) -> Role {
   match self {
     :precondition => place.supplier().other()
-    :value | :postcondition | :item(_) | :end(_) => place.supplier()
+    :value | :postcondition | :invariant | :invariant_on_entry | :item(_) | :end(_) =>
+      place.supplier()
   }
 }
 
@@ -83,6 +91,8 @@ fn Promise.subject(self) -> Text {
     :value => "the value"
     :precondition => "the argument"
     :postcondition => "the result"
+    :invariant => "the state"
+    :invariant_on_entry => "the state on entry"
     :item(index) => "item {index}"
     :end(count) => "the end after {count.with_noun("item", "items")}"
   }
