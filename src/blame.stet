@@ -85,16 +85,15 @@ fn Promise.owed_by(self, place: Place) -> Role {
   }
 }
 
-// What a report calls the thing that was checked.
-fn Promise.subject(self) -> Text {
+fn Promise.complaint(self, condition: Str) -> Text {
   match self {
-    :value => "the value"
-    :precondition => "the argument"
-    :postcondition => "the result"
-    :invariant => "the state"
-    :invariant_on_entry => "the state on entry"
-    :item(index) => "item {index}"
-    :end(count) => "the end after {count.with_noun("item", "items")}"
+    :value => "{condition} isn't met"
+    :precondition => "precondition {condition} isn't met"
+    :postcondition => "postcondition {condition} isn't met"
+    :invariant => "invariant {condition} isn't met"
+    :invariant_on_entry => "invariant {condition} isn't met on entry"
+    :item(index) => "{condition} isn't met by item {index}"
+    :end(count) => "{condition} isn't met at the end, after {count.with_noun("item", "items")}"
   }
 }
 
@@ -111,8 +110,7 @@ pub data Violation {
 
 Violation is Shown {
   fn text(self) -> Text {
-    subject = @promise.subject()
-    "{@culprit} broke a promise to {@victim} at {@place}: {subject} fails {@condition}"
+    "{@culprit} broke a promise to {@victim} at {@place}: {@promise.complaint(@condition)}"
   }
 }
 

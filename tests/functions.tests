@@ -28,7 +28,7 @@ test "the body runs once on a good argument, and never on a bad one" (square: i1
   }) catch violation {
     expect square < 0 and runs == 0
     expect "{violation}"
-      == "app broke a promise to math at square_root: the argument fails non_negative"
+      == "app broke a promise to math at square_root: precondition non_negative isn't met"
 
     return
   }

@@ -112,8 +112,8 @@ test "a broken object blames its provider, even for a call that the client shoul
   checked_push(edit stack, 1, corrupt) catch e { reports.push("{e}") }
   _ = checked_pop(edit stack, pop_item) catch e { reports.push("{e}") }
   expect reports == [
-    "stack broke a promise to test at stack > method push: the state fails total_is_sum",
-    "stack broke a promise to test at stack > method pop: the state on entry fails total_is_sum",
+    "stack broke a promise to test at stack > method push: invariant total_is_sum isn't met",
+    "stack broke a promise to test at stack > method pop: invariant total_is_sum isn't met on entry",
   ]
 }
 

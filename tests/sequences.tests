@@ -88,8 +88,8 @@ fn first_report(answer: Int?) -> Text {
 }
 
 test first_report {
-  0    => "plugin broke a promise to host at pages > item ids: item 0 fails positive"
-  none => "plugin broke a promise to host at pages > item ids: the end after 0 items fails at_least(2)"
+  0    => "plugin broke a promise to host at pages > item ids: positive isn't met by item 0"
+  none => "plugin broke a promise to host at pages > item ids: at_least(2) isn't met at the end, after 0 items"
 }
 
 data Busy {}

@@ -42,11 +42,11 @@ fn report(place: Place) -> Text {
 }
 
 test report {
-  Place("port")                    => "plugin broke a promise to host at port: the value fails unprivileged"
+  Place("port")                    => "plugin broke a promise to host at port: unprivileged isn't met"
   Place("open").result("port")     =>
-    "plugin broke a promise to host at open > result port: the value fails unprivileged"
+    "plugin broke a promise to host at open > result port: unprivileged isn't met"
   Place("listen").argument("port") =>
-    "host broke a promise to plugin at listen > argument port: the value fails unprivileged"
+    "host broke a promise to plugin at listen > argument port: unprivileged isn't met"
 }
 
 unique type Ticket { number: Int }
