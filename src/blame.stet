@@ -97,6 +97,25 @@ fn Promise.complaint(self, condition: Str) -> Text {
   }
 }
 
+// The values that were involved in a violation. Each is only there if the checked call was given a
+// function to show it, since a value may be huge, secret or impossible to print.
+pub data Evidence {
+  value: Text? = none,  // A checked value, or a sequence's item.
+  argument: Text? = none,
+  result: Text? = none,
+  state: Text? = none,
+}
+
+// Two ways to show a value: not at all, which is the default, or as it prints.
+pub fn hidden<T>(_value: T) -> Text? { none }
+pub fn shown<T: Shown>(value: T) -> Text? { "{value}" }
+
+fn Evidence.labeled(self) -> List<Text> {
+  [("value", @value), ("argument", @argument), ("result", @result), ("state", @state)].filter_map(
+    ((label, text)) => "{label}: {try text}"
+  )
+}
+
 // What every checked call fails with when a promise is broken.
 pub data Violation {
   culprit: Text,
@@ -106,15 +125,25 @@ pub data Violation {
   place: Place,
   promise: Promise,
   condition: Text,  // The part of the condition that wasn't met.
+  evidence: Evidence = Evidence {},
 }
 
 Violation is Shown {
   fn text(self) -> Text {
-    "{@culprit} broke a promise to {@victim} at {@place}: {@promise.complaint(@condition)}"
+    evidence = @evidence.labeled()
+    details = if evidence.is_empty() { "" } else { " ({evidence.join(", ")})" }
+    complaint = @promise.complaint(@condition)
+    "{@culprit} broke a promise to {@victim} at {@place}: {complaint}{details}"
   }
 }
 
-fn blame(parties: Parties, place: Place, promise: Promise, unmet: any Shown) -> Violation {
+fn blame(
+  parties: Parties,
+  place: Place,
+  promise: Promise,
+  unmet: any Shown,
+  take evidence: Evidence,
+) -> Violation {
   role = promise.owed_by(place)
   Violation {
     culprit: parties.name_of(role),
@@ -123,5 +152,6 @@ fn blame(parties: Parties, place: Place, promise: Promise, unmet: any Shown) -> 
     place,
     promise,
     condition: "{unmet}",
+    evidence,
   }
 }

@@ -27,14 +27,19 @@ pub fn Function.call<Pre: Shown, Post: Shown, Argument, Result, E>(
   pre: readonly fn(Pre, Argument) -> Bool fails Violation | E = no_rules,
   post: readonly fn(Post, Argument, Result) -> Bool fails Violation | E = no_rules_of_two,
   body: fn(Argument) -> Result fails Violation | E,
+  show_argument: readonly fn(Argument) -> Text? = hidden,
+  show_result: readonly fn(Result) -> Text? = hidden,
 ) -> Result fails Violation | E {
   if @requires.unmet_part(rule => pre(rule, argument)) is some(unmet) {
-    fail blame(parties, @place, :precondition, unmet)
+    fail blame(parties, @place, :precondition, unmet, Evidence {
+      argument: show_argument(argument),
+    })
   }
 
   returned = body(argument)
   if @ensures.unmet_part(rule => post(rule, argument, returned)) is some(unmet) {
-    fail blame(parties, @place, :postcondition, unmet)
+    evidence = Evidence { argument: show_argument(argument), result: show_result(returned) }
+    fail blame(parties, @place, :postcondition, unmet, evidence)
   }
 
   returned

@@ -8,6 +8,7 @@ pub type CheckedIterator<ItemRule, EndRule, Memory, Source: Iterator> {
   items: fn(ItemRule, Source.Item, Seen<Memory>) -> Bool,
   at_end: fn(EndRule, Seen<Memory>) -> Bool,
   remember: fn(edit Memory, Source.Item),
+  show: fn(Source.Item) -> Text?,
 }
 
 // Wraps `source`, and pulls nothing yet. The evaluators are those of `pull`, but as they're kept,
@@ -19,12 +20,13 @@ pub fn Cursor.over<ItemRule, EndRule, Memory, Source: Iterator>(
   take items: fn(ItemRule, Source.Item, Seen<Memory>) -> Bool,
   take at_end: fn(EndRule, Seen<Memory>) -> Bool,
   take remember: fn(edit Memory, Source.Item),
+  take show: fn(Source.Item) -> Text? = hidden,
 ) -> CheckedIterator<ItemRule, EndRule, Memory, Source> {
-  CheckedIterator { source, cursor: self, items, at_end, remember }
+  CheckedIterator { source, cursor: self, items, at_end, remember, show }
 }
 
 pub CheckedIterator<ItemRule: Shown, EndRule: Shown, Memory, Source: Iterator> is Iterator {
   fn next(edit self) -> Source.Item? fails Violation | Source.Failure {
-    @cursor.pull(@items, @at_end, @remember, () => @source.next())
+    @cursor.pull(@items, @at_end, @remember, () => @source.next(), @show)
   }
 }

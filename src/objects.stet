@@ -33,9 +33,10 @@ pub fn Object.guard<Invariant: Copy + Shown, State, E>(
   parties: Parties,
   take state: State,
   sound: readonly fn(Invariant, State) -> Bool fails Violation | E = no_rules,
+  show: readonly fn(State) -> Text? = hidden,
 ) -> Guarded<Invariant, State> fails Violation | E {
   if @invariant.unmet_part(rule => sound(rule, state)) is some(unmet) {
-    fail blame(parties, @place, :invariant, unmet)
+    fail blame(parties, @place, :invariant, unmet, Evidence { state: show(state) })
   }
 
   Guarded { contract: self, parties, state }
@@ -64,24 +65,34 @@ pub fn Guarded.call<Invariant: Shown, State, Pre: Shown, Post: Shown, Argument, 
   post: readonly fn(Post, Transition<Before, State, Argument, Result>) -> Bool fails Violation | E =
     no_rules,
   body: fn(edit State, Argument) -> Result fails Violation | E,
+  show_argument: readonly fn(Argument) -> Text? = hidden,
+  show_result: readonly fn(Result) -> Text? = hidden,
+  show_state: readonly fn(State) -> Text? = hidden,
 ) -> Result fails Violation | E {
-  @check_invariant(method.name, :invariant_on_entry, sound)
+  @check_invariant(method.name, :invariant_on_entry, sound, show_state)
   if method.requires.unmet_part(rule => pre(rule, @state, argument)) is some(unmet) {
-    fail blame(@parties, @contract.place.method(method.name), :precondition, unmet)
+    evidence = Evidence { argument: show_argument(argument), state: show_state(@state) }
+    fail blame(@parties, @contract.place.method(method.name), :precondition, unmet, evidence)
   }
 
   before = remember(@state)
   returned = body(edit @state, argument) catch problem {
     // A method owes the invariant even when it fails. But if a violation stopped it, as when a
     // callback misbehaved, that came first and is the one to report.
-    if problem is not Violation(_) { @check_invariant(method.name, :invariant, sound) }
+    if problem is not Violation(_) { @check_invariant(method.name, :invariant, sound, show_state) }
     fail problem
   }
 
-  @check_invariant(method.name, :invariant, sound)
+  @check_invariant(method.name, :invariant, sound, show_state)
   transition = Transition { before, after: @state, argument, result: returned }
   if method.ensures.unmet_part(rule => post(rule, transition)) is some(unmet) {
-    fail blame(@parties, @contract.place.method(method.name), :postcondition, unmet)
+    evidence = Evidence {
+      argument: show_argument(argument),
+      result: show_result(returned),
+      state: show_state(@state),
+    }
+
+    fail blame(@parties, @contract.place.method(method.name), :postcondition, unmet, evidence)
   }
 
   returned
@@ -92,8 +103,10 @@ fn Guarded.check_invariant<Invariant: Shown, State, E>(
   method_name: Str,
   promise: Promise,
   holds: readonly fn(Invariant, State) -> Bool fails Violation | E,
+  show: readonly fn(State) -> Text?,
 ) fails Violation | E {
   if @contract.invariant.unmet_part(rule => holds(rule, @state)) is some(unmet) {
-    fail blame(@parties, @contract.place.method(method_name), promise, unmet)
+    evidence = Evidence { state: show(@state) }
+    fail blame(@parties, @contract.place.method(method_name), promise, unmet, evidence)
   }
 }

@@ -42,11 +42,12 @@ pub fn Cursor.pull<ItemRule: Shown, EndRule: Shown, Memory, Item, E>(
   at_end: readonly fn(EndRule, Seen<Memory>) -> Bool fails Violation | E = no_rules,
   remember: readonly fn(edit Memory, Item) = keep_nothing,
   source: fn() -> Item? fails Violation | E,
+  show: readonly fn(Item) -> Text? = hidden,
 ) -> Item? fails Violation | E {
   index = @seen.count
   item = source() else {
     if @contract.at_end.unmet_part(rule => at_end(rule, @seen)) is some(unmet) {
-      fail blame(@parties, @contract.place, :end(index), unmet)
+      fail blame(@parties, @contract.place, :end(index), unmet, Evidence {})
     }
 
     return none
@@ -59,7 +60,10 @@ pub fn Cursor.pull<ItemRule: Shown, EndRule: Shown, Memory, Item, E>(
   }
 
   @seen.count += 1
-  if unmet is some(part) { fail blame(@parties, @contract.place, :item(index), part) }
+  if unmet is some(part) {
+    fail blame(@parties, @contract.place, :item(index), part, Evidence { value: show(item) })
+  }
+
   remember(edit @seen.memory, item)
   item
 }

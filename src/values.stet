@@ -9,9 +9,10 @@ pub fn Value.check<Rule: Shown, T, E>(
   parties: Parties,
   take value: T,
   holds: readonly fn(Rule, T) -> Bool fails Violation | E,
+  show: readonly fn(T) -> Text? = hidden,
 ) -> T fails Violation | E {
   if @meets.unmet_part(rule => holds(rule, value)) is some(unmet) {
-    fail blame(parties, @place, :value, unmet)
+    fail blame(parties, @place, :value, unmet, Evidence { value: show(value) })
   }
 
   value

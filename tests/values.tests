@@ -33,6 +33,7 @@ test "a report says who, where and what" {
     place: Place { root: "listen", steps: [:argument("port")] },
     promise: :value,
     condition: "at_most(65535)",
+    evidence: _,
   }
 }
 
