@@ -27,21 +27,41 @@ pub data Place { root: Text, steps: List<Step> }
 pub type Step = argument(Text) | result(Text) | item(Text) | method(Text)
 
 // The place of something that the provider offers directly.
-pub fn Place.new(root: Str) -> Place { Place { root, steps: [] } }
+pub fn Place.new(root: Str) -> Place {
+  claim result.supplier() == :provider
+
+  Place { root, steps: [] }
+}
 
 // The place of something that's passed to the function at this place, such as a callback. It comes
 // from that function's caller, so the roles swap.
-pub fn Place.argument(self, name: Str) -> Place { @then(:argument(name)) }
+pub fn Place.argument(self, name: Str) -> Place {
+  claim result.supplier() != @supplier()
+
+  @then(:argument(name))
+}
 
 // The place of something that the function at this place returns.
-pub fn Place.result(self, name: Str) -> Place { @then(:result(name)) }
+pub fn Place.result(self, name: Str) -> Place {
+  claim result.supplier() == @supplier()
+
+  @then(:result(name))
+}
 
 // The place of something that the sequence at this place yields, if it has a contract of its own.
-pub fn Place.item(self, name: Str) -> Place { @then(:item(name)) }
+pub fn Place.item(self, name: Str) -> Place {
+  claim result.supplier() == @supplier()
+
+  @then(:item(name))
+}
 
 // The place of a method of the object at this place, from which its callbacks and results are
 // placed.
-pub fn Place.method(self, name: Str) -> Place { @then(:method(name)) }
+pub fn Place.method(self, name: Str) -> Place {
+  claim result.supplier() == @supplier()
+
+  @then(:method(name))
+}
 
 fn Place.then(self, take step: Step) -> Place { Place { root: @root, steps: @steps + [step] } }
 

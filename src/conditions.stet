@@ -27,6 +27,12 @@ pub fn Condition.unmet_part<Rule, E>(
 ) -> read Condition<Rule>? fails E {
   from self
 
+  claim every truths: List<Rule> {
+    if (every rule: Rule { holds(rule) returns is_among(rule, truths) }) {
+      succeeds and (result is none) == @is_met(truths)
+    }
+  }
+
   match self {
     :always => none
     :rule(rule) => if holds(rule) { none } else { self }
@@ -62,4 +68,21 @@ Condition<Rule: Shown> is Shown {
       :when(premise, consequence) => "when({premise}, {consequence})"
     }
   }
+}
+
+// What a condition means in Boolean logic, if `truths` are the rules that hold.
+pub spec fn Condition.is_met(self, truths: [Rule]) -> Bool {
+  match self {
+    :always => true
+    :rule(rule) => is_among(rule, truths)
+    :all_of(parts) => every part in parts { part.is_met(truths) }
+    :any_of(parts) => any part in parts { part.is_met(truths) }
+    :opposite(inner) => not inner.is_met(truths)
+    :when(premise, consequence) => not premise.is_met(truths) or consequence.is_met(truths)
+  }
+}
+
+// A Rule needn't have `==`, so this can't use `has`.
+spec fn is_among<Rule>(rule: Rule, truths: [Rule]) -> Bool {
+  any truth in truths { identical(truth, rule) }
 }
