@@ -4,7 +4,10 @@
 // numbers, and a list says which of them hold, so the laws cover every way that an evaluator could
 // answer. An evaluator says that nothing holds if it's shown the wrong values, so the laws also say
 // that it's shown the right ones.
-import ./contracts { Function, Parties, Place, Value, Violation }
+import ./contracts {
+  Cursor, Function, Guarded, Method, Object, Parties, Place, Seen, Sequence, Value, Violation,
+  keep_last, snapshot,
+}
 
 // A report blames the party who supplies what's at `place`, in favor of the other.
 spec fn blames_supplier(violation: Violation, parties: Parties, place: Place) -> Bool {
@@ -63,6 +66,132 @@ pub fn call_function(
       and post_truths.has(rule),
     body: given => {
       runs.push(given)
+      answer
+    },
+  )
+}
+
+pub fn start_sequence(
+  contract: Sequence<Int, Int>,
+  parties: Parties,
+  memory: Int?,
+) -> Cursor<Int, Int, Int?> {
+  claim result.contract == contract and result.parties == parties
+  claim result.seen.count == 0 and result.seen.memory == memory
+
+  contract.start(parties, memory)
+}
+
+// The source counts its calls in `pulls`, and returns `answer`.
+pub fn pull_item(
+  edit cursor: Cursor<Int, Int, Int?>,
+  answer: Int?,
+  item_truths: List<Int>,
+  end_truths: List<Int>,
+  edit pulls: Int,
+) -> Int? {
+  spec contract = old cursor.contract
+
+  claim pulls == old pulls + 1
+  claim succeeds
+    == if answer is none {
+      contract.at_end.is_met(end_truths)
+    } else {
+      contract.items.is_met(item_truths)
+    }
+
+  claim if succeeds { result == answer }
+  claim if fails violation { blames_supplier(violation, cursor.parties, contract.place) }
+  claim cursor.contract == contract and cursor.parties == old cursor.parties
+  claim cursor.seen.count == old cursor.seen.count + if answer is none { 0 } else { 1 }
+  claim cursor.seen.memory
+    == if succeeds and answer is not none { answer } else { old cursor.seen.memory }
+
+  past = copy cursor.seen
+  cursor.pull(
+    items: (rule, item, seen) => answer == item and seen == past and item_truths.has(rule),
+    at_end: (rule, seen) => seen == past and end_truths.has(rule),
+    remember: keep_last,
+    source: () => {
+      pulls += 1
+      answer
+    },
+  )
+}
+
+pub fn guard_object(
+  contract: Object<Int>,
+  parties: Parties,
+  state: Int,
+  truths: List<Int>,
+) -> Guarded<Int, Int> {
+  claim succeeds == contract.invariant.is_met(truths)
+  claim if succeeds {
+    result.contract == contract and result.parties == parties and result.state == state
+  }
+
+  claim if fails violation { blames_supplier(violation, parties, contract.place) }
+
+  contract.guard(parties, state, (rule, given) => given == state and truths.has(rule))
+}
+
+// Which rules hold at each point of a method's call.
+pub data MethodTruths { before: List<Int>, pre: List<Int>, after: List<Int>, post: List<Int> }
+
+// The body notes the state and the argument that it's run on in `runs`, sets the state to `next`,
+// and returns `answer`.
+pub fn call_method(
+  edit object: Guarded<Int, Int>,
+  method: Method<Int, Int>,
+  argument: Int,
+  next: Int,
+  answer: Int,
+  truths: MethodTruths,
+  edit runs: List<(Int, Int)>,
+) -> Int {
+  spec contract = old object.contract
+  spec was_sound = contract.invariant.is_met(truths.before)
+  spec is_allowed = method.requires.is_met(truths.pre)
+  spec stays_sound = next == old object.state or contract.invariant.is_met(truths.after)
+
+  claim if was_sound and is_allowed {
+    runs == old runs + [(old object.state, argument)] and object.state == next
+  } else {
+    runs == old runs and object.state == old object.state
+  }
+
+  claim succeeds
+    == (was_sound and is_allowed and stays_sound and method.ensures.is_met(truths.post))
+  claim if succeeds { result == answer }
+  claim if fails violation {
+    if was_sound and not is_allowed {
+      blames_caller(violation, object.parties, contract.place)
+    } else {
+      blames_supplier(violation, object.parties, contract.place)
+    }
+  }
+
+  claim object.contract == contract and object.parties == old object.parties
+
+  prior = object.state
+  object.call(
+    method,
+    argument,
+    sound: (rule, state) => if state == prior {
+      truths.before.has(rule)
+    } else {
+      state == next and truths.after.has(rule)
+    },
+    pre: (rule, state, given) => state == prior and given == argument and truths.pre.has(rule),
+    remember: snapshot,
+    post: (rule, change) => change.before == prior
+      and change.after == next
+      and change.argument == argument
+      and change.result == answer
+      and truths.post.has(rule),
+    body: (edit state, given) => {
+      runs.push((state, given))
+      state = next
       answer
     },
   )

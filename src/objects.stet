@@ -22,8 +22,8 @@ pub data Transition<Before, State, Argument, Result> {
 // An object's state, under its contract. Only a checked call can edit the state, which is what
 // makes it fair to blame the supplier for a broken invariant.
 pub type Guarded<Invariant, State> {
-  contract: Object<Invariant>,
-  parties: Parties,
+  pub readonly contract: Object<Invariant>,
+  pub readonly parties: Parties,
   pub readonly state: State,
 }
 

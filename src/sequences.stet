@@ -16,8 +16,8 @@ pub data Seen<Memory = ()> {
 
 // The progress of one pass through a sequence.
 pub type Cursor<ItemRule, EndRule, Memory = ()> {
-  contract: Sequence<ItemRule, EndRule>,
-  parties: Parties,
+  pub readonly contract: Sequence<ItemRule, EndRule>,
+  pub readonly parties: Parties,
   pub readonly seen: Seen<Memory>,
 }
 
