@@ -1,0 +1,70 @@
+// A plugin host that finds out which of its extensions is faulty. Each plugin picks the best of
+// some offers, using a callback that the host supplies to score them.
+import contracts { Function, Parties, Place, Violation, rules, shown }
+
+// The interface's contracts, which are only data.
+type PickPre = has_offers
+type PickPost = is_an_offer | has_top_score
+type ScorePre = was_offered
+
+const pick = Function<PickPre, PickPost> {
+  place: Place("pick"),
+  requires: :rule(:has_offers),
+  ensures: rules([:is_an_offer, :has_top_score]),
+}
+
+// As `score` is an argument of `pick`, it's the plugin that owes this precondition.
+const score = Function<ScorePre> {
+  place: pick.place.argument("score"),
+  requires: :rule(:was_offered),
+}
+
+// The plugins, which know nothing of contracts.
+type Plugin = careful | hasty | nosy
+
+fn Plugin.pick<E>(self, offers: [Text], score_of: fn(Str) -> Int fails E) -> Text fails E {
+  match self {
+    :careful => offers.max_by(offer => score_of(offer)) else panic("there's always an offer")
+    :hasty => offers[0]
+    :nosy => if score_of("secret") > 0 { "secret" } else { offers[0] }
+  }
+}
+
+// The host.
+fn host_score(offer: Str) -> Int { offer.size }
+
+fn checked_pick(plugin: Plugin, take offered: List<Text>) -> Text fails Violation {
+  parties = Parties { provider: plugin.name, client: "host" }
+  pick.call(
+    parties,
+    offered,
+    pre: (_, offers) => not offers.is_empty(),
+    post: (rule, offers, best) => match rule {
+      :is_an_offer => offers.has(best)
+      :has_top_score => offers.all(offer => host_score(offer) <= host_score(best))
+    },
+    body: offers => plugin.pick(
+      offers,
+      offer => score.call(
+        parties,
+        offer,
+        pre: (_, asked) => offers.has(asked),
+        body: host_score,
+        show_argument: shown,
+      ),
+    ),
+    show_result: shown,
+  )
+}
+
+fn report(plugin: Plugin, take offers: List<Text>) -> Text {
+  best = checked_pick(plugin, offers) catch violation { return "{violation}" }
+  "{plugin.name} picked {best}"
+}
+
+fn main() {
+  for plugin in Plugin.all { Console.print(report(plugin, ["fig", "banana", "plum"])) }
+
+  // The host can be at fault too. The plugin would panic on this, but it's never run.
+  Console.print(report(:careful, []))
+}
