@@ -68,6 +68,45 @@ test "the source's own failure passes through" {
     .list() fails Jammed {}
 }
 
+type Answer = item(Int) | end | jam
+
+// Gives its answers in turn, carrying on after an end or a failure, so an extra pull loses one.
+type Scripted { answers: List<Answer>, pulls: Size = 0 }
+
+Scripted is Iterator {
+  fn next(edit self) -> Int? fails Jammed {
+    @pulls += 1
+    match @answers.get(@pulls - 1) else Answer.end {
+      :item(number) => number
+      :end => none
+      :jam => fail Jammed {}
+    }
+  }
+}
+
+test "the end of the source takes one pull, and the next pull goes to the source again" {
+  source = Scripted { answers: [:end, :item(1)] }
+  var numbers = up_to(3).start(parties).over(source, is_within, no_rules, keep_nothing)
+  expect numbers.next() is none and numbers.source.pulls == 1
+  expect numbers.next() == 1 and numbers.source.pulls == 2
+}
+
+test "each pull takes exactly one answer from the source, however it ends" (answers: List<Answer>) {
+  source = Scripted { answers }
+  var numbers = up_to(3).start(parties).over(source, is_within, no_rules, keep_nothing), count = 0
+  for at, answer in answers {
+    match answer {
+      :item(number) if number <= 3 => expect numbers.next() == number
+      :item(_) => expect numbers.next() fails Violation { promise: :item(count), .. }
+      :end => expect numbers.next() is none
+      :jam => expect numbers.next() fails Jammed {}
+    }
+
+    if answer is :item(_) { count += 1 }
+    expect numbers.source.pulls == at + 1
+  }
+}
+
 fn is_in_order(_rule: Text, word: Str, seen: Seen<Text?>) -> Bool {
   seen.memory is not some(previous) or previous <= word
 }

@@ -104,6 +104,47 @@ test "a source's failure isn't an item, but one whose check failed still is" {
   expect cursor.seen == Seen { count: 1, memory: no_id }
 }
 
+test "a source that fails isn't called again, and nothing is checked" {
+  var cursor = ids.start(parties, no_id), pulls = 0
+  expect cursor.pull(
+    items: (_, _, _) => panic("there's no item"),
+    at_end: (_, _) => panic("a failure isn't the end"),
+    remember: keep_last,
+    source: () => {
+      pulls += 1
+      busy()
+    },
+  ) fails Busy {}
+
+  expect pulls == 1
+}
+
+fn violated(violation: Violation) -> Int fails Violation { fail violation }
+
+test "a violation that comes out of the source is passed on whole" (
+  place: Place,
+  inner: Violation,
+) {
+  var cursor = ids_at(place).start(parties, no_id), pulls = 0
+  _ = cursor.pull(item_holds, end_holds, keep_last, () => {
+    pulls += 1
+    violated(inner)
+  }) catch violation {
+    expect violation == inner and pulls == 1
+    expect cursor.seen == Seen { count: 0, memory: no_id }
+    return
+  }
+
+  expect false
+}
+
+test "an item that's itself none isn't taken for the end" {
+  var cursor = Sequence<Text, Text> { place: Place("cells"), at_end: :rule("never") }.start(parties)
+  blank: Int? = none
+  expect cursor.pull((_, _, _) => true, (_, _) => false, () => some(blank)) is some(none)
+  expect cursor.seen.count == 1
+}
+
 fn is_new(_rule: Text, name: Text, seen: Seen<Set<Text>>) -> Bool { not seen.memory.has(name) }
 fn keep_all(edit names: Set<Text>, name: Text) { names.add(name) }
 
