@@ -6,6 +6,11 @@
   wants every violation records it in its own callback, before the provider sees it.
 - **What follows a violation?** The spec doesn't say. Here a sequence can be pulled again, and an
   object is left as its method left it. Neither is closed or rolled back.
+- **Should a method that fails owe the invariant at once?** It does here, unless a violation stopped
+  it. But Stet lets no code look inside a generic failure. So if a generic wrapper takes its callback
+  as `fn() fails E`, a violation in that callback counts as an ordinary failure, and a broken
+  invariant is reported in its place. Taking `fn() fails Violation | E` avoids that. The alternative
+  is to pass every failure on, and only find the broken invariant at the next call, if there is one.
 
 ## Rules that must always hold
 1. Whoever supplied the offending value is blamed, and never the other party: the caller for a bad

@@ -148,6 +148,9 @@ expect balance_after(30) == 70
 expect balance_after(-5) fails Violation { culprit: "teller", .. }
 expect balance_after(101) fails Violation { culprit: "bank", promise: :invariant, .. }
 ```
+A method that fails still owes the invariant, unless a violation stopped it. In a generic wrapper,
+declare a callback as `fn() fails Violation | E`, since a violation can't be recognized inside a bare
+`E`, and the invariant that it interrupted would be reported in its place.
 
 ## What's proved
 - Conditions follow Boolean logic.
