@@ -5,8 +5,8 @@
 // answer. An evaluator says that nothing holds if it's shown the wrong values, so the laws also say
 // that it's shown the right ones.
 import ./contracts {
-  Cursor, Function, Guarded, Method, Object, Parties, Place, Seen, Sequence, Value, Violation,
-  keep_last, snapshot,
+  Cursor, Function, Guarded, Method, Object, Parties, Place, Promise, Seen, Sequence, Value,
+  Violation, keep_last, snapshot,
 }
 
 // A report blames the party who supplies what's at `place`, in favor of the other.
@@ -26,10 +26,16 @@ spec fn names_agree(violation: Violation, parties: Parties) -> Bool {
   }
 }
 
+// A report says that this promise was broken at this place.
+spec fn is_about(violation: Violation, place: Place, promise: Promise) -> Bool {
+  violation.place == place and violation.promise == promise
+}
+
 pub fn check_value(contract: Value<Int>, parties: Parties, value: Int, truths: List<Int>) -> Int {
   claim succeeds == contract.meets.is_met(truths)
   claim if succeeds { result == value }
   claim if fails violation { blames_supplier(violation, parties, contract.place) }
+  claim if fails violation { is_about(violation, contract.place, :value) }
 
   contract.check(parties, value, (rule, given) => given == value and truths.has(rule))
 }
@@ -55,6 +61,10 @@ pub fn call_function(
     } else {
       blames_caller(violation, parties, contract.place)
     }
+  }
+
+  claim if fails violation {
+    is_about(violation, contract.place, if is_allowed { :postcondition } else { :precondition })
   }
 
   contract.call(
@@ -91,6 +101,7 @@ pub fn pull_item(
   edit pulls: Int,
 ) -> Int? {
   spec contract = old cursor.contract
+  spec count = old cursor.seen.count
 
   claim pulls == old pulls + 1
   claim succeeds
@@ -102,8 +113,12 @@ pub fn pull_item(
 
   claim if succeeds { result == answer }
   claim if fails violation { blames_supplier(violation, cursor.parties, contract.place) }
+  claim if fails violation {
+    is_about(violation, contract.place, if answer is none { :end(count) } else { :item(count) })
+  }
+
   claim cursor.contract == contract and cursor.parties == old cursor.parties
-  claim cursor.seen.count == old cursor.seen.count + if answer is none { 0 } else { 1 }
+  claim cursor.seen.count == count + if answer is none { 0 } else { 1 }
   claim cursor.seen.memory
     == if succeeds and answer is not none { answer } else { old cursor.seen.memory }
 
@@ -131,6 +146,7 @@ pub fn guard_object(
   }
 
   claim if fails violation { blames_supplier(violation, parties, contract.place) }
+  claim if fails violation { is_about(violation, contract.place, :invariant) }
 
   contract.guard(parties, state, (rule, given) => given == state and truths.has(rule))
 }
@@ -150,6 +166,7 @@ pub fn call_method(
   edit runs: List<(Int, Int)>,
 ) -> Int {
   spec contract = old object.contract
+  spec place = contract.place.method(method.name)
   spec was_sound = contract.invariant.is_met(truths.before)
   spec is_allowed = method.requires.is_met(truths.pre)
   spec stays_sound = next == old object.state or contract.invariant.is_met(truths.after)
@@ -168,6 +185,18 @@ pub fn call_method(
       blames_caller(violation, object.parties, contract.place)
     } else {
       blames_supplier(violation, object.parties, contract.place)
+    }
+  }
+
+  claim if fails violation {
+    if not was_sound {
+      is_about(violation, place, :invariant_on_entry)
+    } else if not is_allowed {
+      is_about(violation, place, :precondition)
+    } else if not stays_sound {
+      is_about(violation, place, :invariant)
+    } else {
+      is_about(violation, place, :postcondition)
     }
   }
 

@@ -29,6 +29,7 @@ pub type Step = argument(Text) | result(Text) | item(Text) | method(Text)
 // The place of something that the provider offers directly.
 pub fn Place.new(root: Str) -> Place {
   claim result.supplier() == :provider
+  claim result.root == root and result.steps.is_empty()
 
   Place { root, steps: [] }
 }
@@ -37,6 +38,7 @@ pub fn Place.new(root: Str) -> Place {
 // from that function's caller, so the roles swap.
 pub fn Place.argument(self, name: Str) -> Place {
   claim result.supplier() != @supplier()
+  claim result.root == @root and result.steps == @steps + [:argument(name)]
 
   @then(:argument(name))
 }
@@ -44,6 +46,7 @@ pub fn Place.argument(self, name: Str) -> Place {
 // The place of something that the function at this place returns.
 pub fn Place.result(self, name: Str) -> Place {
   claim result.supplier() == @supplier()
+  claim result.root == @root and result.steps == @steps + [:result(name)]
 
   @then(:result(name))
 }
@@ -51,6 +54,7 @@ pub fn Place.result(self, name: Str) -> Place {
 // The place of something that the sequence at this place yields, if it has a contract of its own.
 pub fn Place.item(self, name: Str) -> Place {
   claim result.supplier() == @supplier()
+  claim result.root == @root and result.steps == @steps + [:item(name)]
 
   @then(:item(name))
 }
@@ -59,6 +63,7 @@ pub fn Place.item(self, name: Str) -> Place {
 // placed.
 pub fn Place.method(self, name: Str) -> Place {
   claim result.supplier() == @supplier()
+  claim result.root == @root and result.steps == @steps + [:method(name)]
 
   @then(:method(name))
 }
