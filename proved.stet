@@ -5,8 +5,8 @@
 // answer. An evaluator says that nothing holds if it's shown the wrong values, so the laws also say
 // that it's shown the right ones.
 import ./contracts {
-  Cursor, Function, Guarded, Method, Object, Parties, Place, Promise, Seen, Sequence, Value,
-  Violation, keep_last, snapshot,
+  Condition, Cursor, Evidence, Function, Guarded, Method, Object, Parties, Place, Promise, Seen,
+  Sequence, Value, Violation, keep_last, snapshot,
 }
 
 // A report blames the party who supplies what's at `place`, in favor of the other.
@@ -26,16 +26,28 @@ spec fn names_agree(violation: Violation, parties: Parties) -> Bool {
   }
 }
 
-// A report says that this promise was broken at this place.
-spec fn is_about(violation: Violation, place: Place, promise: Promise) -> Bool {
-  violation.place == place and violation.promise == promise
+// A report says that this promise was broken at this place, and names the part of its condition
+// that's at fault. It holds no values, since no call here asks for them to be shown.
+spec fn reports(
+  violation: Violation,
+  place: Place,
+  promise: Promise,
+  condition: Condition<Int>,
+  truths: [Int],
+) -> Bool {
+  violation.place == place
+    and violation.promise == promise
+    and violation.condition == "{condition.part_at_fault(truths)}"
+    and violation.evidence == Evidence {}
 }
 
 pub fn check_value(contract: Value<Int>, parties: Parties, value: Int, truths: List<Int>) -> Int {
   claim succeeds == contract.meets.is_met(truths)
   claim if succeeds { result == value }
   claim if fails violation { blames_supplier(violation, parties, contract.place) }
-  claim if fails violation { is_about(violation, contract.place, :value) }
+  claim if fails violation {
+    reports(violation, contract.place, :value, contract.meets, truths)
+  }
 
   contract.check(parties, value, (rule, given) => given == value and truths.has(rule))
 }
@@ -64,7 +76,11 @@ pub fn call_function(
   }
 
   claim if fails violation {
-    is_about(violation, contract.place, if is_allowed { :postcondition } else { :precondition })
+    if is_allowed {
+      reports(violation, contract.place, :postcondition, contract.ensures, post_truths)
+    } else {
+      reports(violation, contract.place, :precondition, contract.requires, pre_truths)
+    }
   }
 
   contract.call(
@@ -114,7 +130,11 @@ pub fn pull_item(
   claim if succeeds { result == answer }
   claim if fails violation { blames_supplier(violation, cursor.parties, contract.place) }
   claim if fails violation {
-    is_about(violation, contract.place, if answer is none { :end(count) } else { :item(count) })
+    if answer is none {
+      reports(violation, contract.place, :end(count), contract.at_end, end_truths)
+    } else {
+      reports(violation, contract.place, :item(count), contract.items, item_truths)
+    }
   }
 
   claim cursor.contract == contract and cursor.parties == old cursor.parties
@@ -146,7 +166,9 @@ pub fn guard_object(
   }
 
   claim if fails violation { blames_supplier(violation, parties, contract.place) }
-  claim if fails violation { is_about(violation, contract.place, :invariant) }
+  claim if fails violation {
+    reports(violation, contract.place, :invariant, contract.invariant, truths)
+  }
 
   contract.guard(parties, state, (rule, given) => given == state and truths.has(rule))
 }
@@ -190,13 +212,13 @@ pub fn call_method(
 
   claim if fails violation {
     if not was_sound {
-      is_about(violation, place, :invariant_on_entry)
+      reports(violation, place, :invariant_on_entry, contract.invariant, truths.before)
     } else if not is_allowed {
-      is_about(violation, place, :precondition)
+      reports(violation, place, :precondition, method.requires, truths.pre)
     } else if not stays_sound {
-      is_about(violation, place, :invariant)
+      reports(violation, place, :invariant, contract.invariant, truths.after)
     } else {
-      is_about(violation, place, :postcondition)
+      reports(violation, place, :postcondition, method.ensures, truths.post)
     }
   }
 

@@ -15,6 +15,10 @@ pub type Condition<Rule> =
 
 // The condition that all of these rules hold.
 pub fn rules<Rule: Copy>(required: [Rule]) -> Condition<Rule> {
+  claim every truths: List<Rule> {
+    result.is_met(truths) == every rule in required { is_among(rule, truths) }
+  }
+
   :all_of(required.map(rule => Condition.rule(rule)))
 }
 
@@ -30,6 +34,12 @@ pub fn Condition.unmet_part<Rule, E>(
   claim every truths: List<Rule> {
     if (every rule: Rule { holds(rule) returns is_among(rule, truths) }) {
       succeeds and (result is none) == @is_met(truths)
+    }
+  }
+
+  claim every truths: List<Rule> {
+    if (every rule: Rule { holds(rule) returns is_among(rule, truths) }) {
+      if succeeds and result is some(unmet) { identical(unmet, @part_at_fault(truths)) }
     }
   }
 
@@ -79,6 +89,21 @@ pub spec fn Condition.is_met(self, truths: [Rule]) -> Bool {
     :any_of(parts) => any part in parts { part.is_met(truths) }
     :opposite(inner) => not inner.is_met(truths)
     :when(premise, consequence) => not premise.is_met(truths) or consequence.is_met(truths)
+  }
+}
+
+// The part that a report should name, if the condition isn't met.
+pub spec fn Condition.part_at_fault(self, truths: [Rule]) -> Condition<Rule> {
+  // Nobody is accused over a part that they kept.
+  claim if not @is_met(truths) { not result.is_met(truths) }
+
+  match self {
+    :all_of(parts) => {
+      first = parts.find_where(part => not part.is_met(truths)) else return self
+      parts[first].part_at_fault(truths)
+    }
+    :when(_, consequence) => consequence.part_at_fault(truths)
+    :always | :rule(_) | :any_of(_) | :opposite(_) => self
   }
 }
 
