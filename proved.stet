@@ -4,6 +4,9 @@
 // numbers, and a list says which of them hold, so the laws cover every way that an evaluator could
 // answer. An evaluator says that nothing holds if it's shown the wrong values, so the laws also say
 // that it's shown the right ones.
+
+part laws/failures
+
 import ./contracts {
   Condition, Cursor, Evidence, Function, Guarded, Method, Object, Parties, Place, Promise, Seen,
   Sequence, Value, Violation, keep_last, snapshot,
