@@ -5,7 +5,7 @@
 // answer. An evaluator says that nothing holds if it's shown the wrong values, so the laws also say
 // that it's shown the right ones.
 
-part laws/failures
+part laws/failures, laws/callbacks
 
 import ./contracts {
   Condition, Cursor, Evidence, Function, Guarded, Method, Object, Parties, Place, Promise, Seen,
