@@ -202,6 +202,8 @@ pub fn call_method(
     runs == old runs and object.state == old object.state
   }
 
+  // The prior state is only remembered for a body that runs, so a broken one never is.
+  claim snapshot.calls.size == if was_sound and is_allowed { 1 } else { 0 }
   claim succeeds
     == (was_sound and is_allowed and stays_sound and method.ensures.is_met(truths.post))
   claim if succeeds { result == answer }
