@@ -5,11 +5,11 @@
 // answer. An evaluator says that nothing holds if it's shown the wrong values, so the laws also say
 // that it's shown the right ones.
 
-part laws/failures, laws/callbacks
+part laws/failures, laws/callbacks, laws/iterators
 
 import ./contracts {
-  Condition, Cursor, Evidence, Function, Guarded, Method, Object, Parties, Place, Promise, Seen,
-  Sequence, Value, Violation, keep_last, snapshot,
+  CheckedIterator, Condition, Cursor, Evidence, Function, Guarded, Method, Object, Parties, Place,
+  Promise, Seen, Sequence, Value, Violation, keep_last, snapshot,
 }
 
 // A report blames the party who supplies what's at `place`, in favor of the other.

@@ -31,15 +31,24 @@ pub fn Condition.unmet_part<Rule, E>(
 ) -> read Condition<Rule>? fails E {
   from self
 
-  claim every truths: List<Rule> {
-    if (every rule: Rule { holds(rule) returns is_among(rule, truths) }) {
-      succeeds and (result is none) == @is_met(truths)
+  // If evaluating any of `traps` would fail, this fails just when one of them is needed.
+  claim every truths: List<Rule>, traps: List<Rule> {
+    if (every rule: Rule {
+      if is_among(rule, traps) {
+        holds(rule) fails
+      } else {
+        holds(rule) returns is_among(rule, truths)
+      }
+    }) {
+      fails == @needs_any(traps, truths) and if succeeds { (result is none) == @is_met(truths) }
     }
   }
 
   claim every truths: List<Rule> {
     if (every rule: Rule { holds(rule) returns is_among(rule, truths) }) {
-      if succeeds and result is some(unmet) { identical(unmet, @part_at_fault(truths)) }
+      succeeds
+        and (result is none) == @is_met(truths)
+        and if result is some(unmet) { identical(unmet, @part_at_fault(truths)) }
     }
   }
 
@@ -104,6 +113,25 @@ pub spec fn Condition.part_at_fault(self, truths: [Rule]) -> Condition<Rule> {
     }
     :when(_, consequence) => consequence.part_at_fault(truths)
     :always | :rule(_) | :any_of(_) | :opposite(_) => self
+  }
+}
+
+// Whether one of `wanted` has to be evaluated, going from left to right until the answer is known.
+pub spec fn Condition.needs_any(self, wanted: [Rule], truths: [Rule]) -> Bool {
+  match self {
+    :always => false
+    :rule(rule) => is_among(rule, wanted)
+    :all_of(parts) => any at in 0..parts.size {
+      parts[at].needs_any(wanted, truths)
+        and every earlier in 0..at { parts[earlier].is_met(truths) }
+    }
+    :any_of(parts) => any at in 0..parts.size {
+      parts[at].needs_any(wanted, truths)
+        and every earlier in 0..at { not parts[earlier].is_met(truths) }
+    }
+    :opposite(inner) => inner.needs_any(wanted, truths)
+    :when(premise, consequence) => premise.needs_any(wanted, truths)
+      or (premise.is_met(truths) and consequence.needs_any(wanted, truths))
   }
 }
 
