@@ -5,7 +5,7 @@
 // answer. An evaluator says that nothing holds if it's shown the wrong values, so the laws also say
 // that it's shown the right ones.
 
-part laws/failures, laws/callbacks, laws/iterators
+part laws/failures, laws/callbacks, laws/iterators, laws/evaluators
 
 import ./contracts {
   CheckedIterator, Condition, Cursor, Evidence, Function, Guarded, Method, Object, Parties, Place,

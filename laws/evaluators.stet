@@ -1,0 +1,117 @@
+// The laws of calls whose evaluator fails. A rule that can't be evaluated is never taken to be met,
+// so nothing that's unchecked is run or handed on.
+//
+// A claim can't name a failure that `unmet_part` passes on, so it's tests/evaluators.tests that
+// shows that it comes out unchanged.
+part of proved
+
+// Evaluating one of `traps` fails. Of the other rules, `truths` are those that hold.
+pub data Evaluator { truths: List<Int>, traps: List<Int> }
+
+fn Evaluator.holds(self, rule: Int) -> Bool fails Trouble {
+  if @traps.has(rule) { fail Trouble { code: rule } }
+  @truths.has(rule)
+}
+
+spec fn Evaluator.accepts(self, condition: Condition<Int>) -> Bool {
+  not condition.needs_any(@traps, @truths) and condition.is_met(@truths)
+}
+
+pub fn check_with_traps(
+  contract: Value<Int>,
+  parties: Parties,
+  value: Int,
+  meets: Evaluator,
+) -> Int {
+  claim succeeds == meets.accepts(contract.meets)
+
+  contract.check(parties, value, (rule, _) => meets.holds(rule))
+}
+
+pub fn call_with_traps(
+  contract: Function<Int, Int>,
+  parties: Parties,
+  pre: Evaluator,
+  post: Evaluator,
+  edit runs: Int,
+) {
+  spec does_run = pre.accepts(contract.requires)
+
+  claim runs == old runs + if does_run { 1 } else { 0 }
+  claim succeeds == (does_run and post.accepts(contract.ensures))
+
+  contract.call(
+    parties,
+    (),
+    pre: (rule, _) => pre.holds(rule),
+    post: (rule, _, _) => post.holds(rule),
+    body: _ => runs += 1,
+  )
+}
+
+pub fn pull_with_traps(
+  edit cursor: Cursor<Int, Int, Int?>,
+  answer: Int?,
+  items: Evaluator,
+  at_end: Evaluator,
+  edit pulls: Int,
+) -> Int? {
+  spec contract = old cursor.contract
+
+  claim pulls == old pulls + 1
+  claim succeeds
+    == if answer is none { at_end.accepts(contract.at_end) } else { items.accepts(contract.items) }
+
+  // An item that couldn't be checked is counted, but isn't remembered.
+  claim cursor.seen.count == old cursor.seen.count + if answer is none { 0 } else { 1 }
+  claim if fails { cursor.seen.memory == old cursor.seen.memory }
+
+  cursor.pull(
+    items: (rule, _, _) => items.holds(rule),
+    at_end: (rule, _) => at_end.holds(rule),
+    remember: keep_last,
+    source: () => {
+      pulls += 1
+      answer
+    },
+  )
+}
+
+pub fn guard_with_traps(
+  contract: Object<Int>,
+  parties: Parties,
+  state: Int,
+  sound: Evaluator,
+) -> Guarded<Int, Int> {
+  claim succeeds == sound.accepts(contract.invariant)
+
+  contract.guard(parties, state, (rule, _) => sound.holds(rule))
+}
+
+// The state counts the body's runs.
+pub fn call_method_with_traps(
+  edit object: Guarded<Int, Int>,
+  method: Method<Int, Int>,
+  before: Evaluator,
+  pre: Evaluator,
+  after: Evaluator,
+  post: Evaluator,
+) {
+  spec soundness = old object.contract.invariant
+  spec was_sound = before.accepts(soundness)
+  spec does_run = was_sound and pre.accepts(method.requires)
+  spec stays_sound = does_run and after.accepts(soundness)
+
+  claim object.state == old object.state + if does_run { 1 } else { 0 }
+  claim succeeds == (stays_sound and post.accepts(method.ensures))
+
+  prior = object.state
+  object.call(
+    method,
+    (),
+    sound: (rule, state) => if state == prior { before.holds(rule) } else { after.holds(rule) },
+    pre: (rule, _, _) => pre.holds(rule),
+    post: (rule, _) => post.holds(rule),
+    body: (edit state, _) => state += 1,
+  )
+}
