@@ -145,6 +145,9 @@ pub fn pull_item(
   claim cursor.seen.memory
     == if succeeds and answer is not none { answer } else { old cursor.seen.memory }
 
+  // Remembering twice would go unseen with `keep_last`, but not with a running total.
+  claim keep_last.calls.size == if succeeds and answer is not none { 1 } else { 0 }
+
   past = copy cursor.seen
   cursor.pull(
     items: (rule, item, seen) => answer == item and seen == past and item_truths.has(rule),

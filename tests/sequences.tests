@@ -161,6 +161,20 @@ test "the memory can be anything" {
   }
 }
 
+test "each accepted item is remembered once, in order" (numbers: List<i8>) {
+  contract = Sequence<Text> { place: Place("numbers"), items: :rule("positive") }
+  var cursor = contract.start(parties, List<i8>())
+  for number in numbers {
+    _ = cursor.pull(
+      (_, n, _) => n > 0,
+      remember: (edit all, n) => all.push(n),
+      () => number,
+    ) catch _ {}
+  }
+
+  expect cursor.seen.memory == numbers.filter(number => number > 0)
+}
+
 unique type Ticket { number: Int }
 
 test "items that can't be copied pass through, with no memory" {
