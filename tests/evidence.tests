@@ -1,5 +1,5 @@
 import contracts {
-  Evidence, Function, Method, Object, Parties, Place, Seen, Sequence, Value, Violation,
+  Evidence, Function, Method, Object, Parties, Place, Promise, Seen, Sequence, Value, Violation,
   keep_nothing, no_rules, rules, shown,
 }
 
@@ -93,4 +93,57 @@ test "an object shows what each kind of promise was about" {
   expect withdrawal_evidence(9, -1) == Evidence { argument: "-1", state: "9" }
   expect withdrawal_evidence(9, 11) == Evidence { state: "-2" }
   expect withdrawal_evidence(9, 7) == Evidence { argument: "7", result: "-1", state: "2" }
+}
+
+fn never_shown<T>(_value: T) -> Text? { panic("shown for nothing") }
+
+test "no function, sequence or object shows anything while its promises are kept" {
+  function = Function { place: Place("same"), requires: positive, ensures: positive }
+  expect function.call(
+    parties,
+    1,
+    (_, n) => n > 0,
+    (_, _, n) => n > 0,
+    n => n,
+    never_shown,
+    never_shown,
+  ) == 1
+
+  var cursor = Sequence { place: Place("ids"), items: positive }.start(parties)
+  expect cursor.pull((_, n, _) => n > 0, source: () => 1, show: never_shown) == 1
+
+  contract = Object { place: Place("account"), invariant: positive }
+  var account = contract.guard(parties, 1, (_, balance) => balance > 0, never_shown)
+  expect account.call(
+    Method { name: "balance", requires: positive, ensures: positive },
+    1,
+    sound: (_, balance) => balance > 0,
+    pre: (_, _, n) => n > 0,
+    post: (_, change) => change.result > 0,
+    body: (edit balance, _) => balance,
+    show_argument: never_shown,
+    show_result: never_shown,
+    show_state: never_shown,
+  ) == 1
+}
+
+data Declined {}
+
+fn overdraw(edit balance: Int, amount: Int) {
+  balance -= amount
+  fail Declined {}
+}
+
+test "a state that a failed method left broken is shown then, and at the next call" {
+  contract = Object { place: Place("account"), invariant: positive }
+  var account = contract.guard(parties, 1, (_, balance) => balance > 0)
+  for promise in [Promise.invariant, :invariant_on_entry] {
+    expect account.call(
+      Method { name: "withdraw" },
+      5,
+      sound: (_, balance) => balance > 0,
+      body: overdraw,
+      show_state: shown,
+    ) fails Violation { promise: promise, evidence: Evidence { state: "-4", .. }, .. }
+  }
 }
