@@ -20,17 +20,21 @@
 4. A value that breaks its contract is never handed on.
 5. When every promise is kept, I get just what unchecked code would give me, and the body runs once.
 6. Checking a sequence pulls no item that I didn't ask for.
+7. A report names the place, the promise and the part of the condition that were broken.
+8. A violation keeps its whole report on the way out through a function, a method or a sequence,
+   apart from the generic case above.
 
 ## Other rules that a user would notice
 - A failure of a body, a source or an evaluator passes through unchanged, and blames nobody. No
   postcondition is checked after a body fails. A panic isn't caught.
 - A method that fails still owes the invariant, and breaking it is reported in place of that failure.
   But if the failure was itself a violation, that's the one reported.
-- A method's call checks the invariant, then the precondition, runs the body, and checks the
-  invariant and then the postcondition. So a broken object refuses every later call, and blames its
-  supplier, even if it was a client's bad callback that interrupted it.
+- A method's call checks the invariant, then the precondition, runs `remember` and the body, and
+  checks the invariant and then the postcondition. So a broken object refuses every later call, and
+  blames its supplier, even if it was a client's bad callback that interrupted it.
 - Only the first unmet part of a condition is reported, and no rule is evaluated once the answer is
   known. An empty `all_of` is met, and an empty `any_of` isn't.
 - An item that's rejected is dropped. It counts toward later positions, but isn't remembered.
+  The same goes for one whose evaluator failed. A source that fails gives no item, and isn't retried.
 - `at_end` is checked each time that the source says it has no more, and never if the consumer stops
   early. A pull after the end goes to the source, as it would unchecked.

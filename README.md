@@ -153,24 +153,51 @@ declare a callback as `fn() fails Violation | E`, since a violation can't be rec
 `E`, and the invariant that it interrupted would be reported in its place.
 
 ## What's proved
-- Conditions follow Boolean logic.
+**Conditions and places**
+- Conditions follow Boolean logic, and `rules` asks for all of its rules.
 - The provider supplies what's at a new place. The supplier swaps at each `.argument`, and at no
-  other step.
+  other step. Each step is added to the end of the path, under the name that it was given.
+
+**Checked calls**
 - `check`, `guard`, `pull` and both `call`s succeed exactly when their conditions are met, and then
   hand on the value, item or result unchanged.
 - Otherwise they blame the caller for a precondition, and the supplier for anything else.
+- A report has the place and the promise that were broken, with an item's position. It names the
+  part of the condition that's at fault, and that part really is unmet. It holds no values if no
+  `show` function was passed.
 - A body runs exactly once, on the argument given, unless its precondition fails or its object is
-  already broken. Then it never runs.
-- Each `pull` calls its source exactly once. Its rules see the true count and, with `keep_last`, the
-  last item that was accepted. With `snapshot`, a method's postcondition sees the true prior state.
+  already broken. Then it never runs, and nor does a method's `remember`.
+- Each `pull` calls its source exactly once, and remembers an item once, only if it's accepted. Its
+  rules see the true count and, with `keep_last`, the last item that was accepted. With `snapshot`, a
+  method's postcondition sees the true prior state.
+- `over` pulls nothing. Each `next` calls the source exactly once, and ends just as `pull` would.
 
-The proofs (proved.stet) cover every contract, whichever of its rules hold. They're checked with Ints
-for rules and values, for calls that return, for bodies, sources and evaluators that don't fail, and
-for evaluators that always give the same answer to the same question.
+**Failures and callbacks**
+- Any violation that comes out of a function's body, a method's body or a source is passed on whole,
+  so a callback's violation keeps its culprit. That body or source isn't called again, and a failed
+  source leaves its cursor as it was.
+- The same goes for any other failure, except that a method still owes the invariant. If it left
+  that broken, its supplier is blamed instead.
+- In a call with a callback that's handed a callback of its own, a broken promise always fails the
+  call, and a party that kept all of its own is never the culprit.
+- If a condition needs a rule whose evaluator fails, the call fails, and no body runs after that. A
+  rule that comes after the answer is known can't make it fail.
 
-These are only tested: other types; failures that pass through a checked call, including a nested
-callback's violation; `over`; the order in which rules are evaluated; JSON; and all of a report apart
-from its two parties and the culprit's role.
+**Where the proofs stop.** They're in proved.stet and laws/, and on the functions of src/. They cover
+every contract, whichever of its rules hold, for calls that return. They're checked with Ints for
+rules and values, with `keep_last` and `snapshot` for remembering, and with evaluators that always
+give the same answer to the same question. The law of `over` uses evaluators that only look at the
+rule. Bodies and sources fail with a declared `Violation` or with one sample type, so a violation
+inside a bare `E` isn't covered (see Objects).
+
+**These are only tested:**
+- other types, and other ways to remember;
+- that an evaluator's failure comes out unchanged, and what happens when both a method and its
+  invariant's evaluator fail;
+- the order of a method's checks, and that its `pre` and `post` never see a broken state;
+- the items and the memory that `over` shows its rules;
+- `show` functions, how conditions and reports print, JSON and `into_state`;
+- that the compiler refuses to edit a guarded state or a cursor except by a checked call.
 
 Conditions are evaluated by recursion, so one that's nested many thousands deep can overflow the
 stack, which is a panic.
