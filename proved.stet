@@ -2,8 +2,9 @@
 //
 // Each function makes one real checked call, on any contract and between any parties. Rules are
 // numbers, and a list says which of them hold, so the laws cover every way that an evaluator could
-// answer. An evaluator says that nothing holds if it's shown the wrong values, so the laws also say
-// that it's shown the right ones.
+// answer. In this file, an evaluator says that nothing holds if it's shown the wrong values, so the
+// laws also say that it's shown the right ones. Nothing that's passed in fails here: the parts in
+// laws/ cover that.
 
 part laws/failures, laws/callbacks, laws/iterators, laws/evaluators
 
