@@ -104,6 +104,16 @@ test "a source's failure isn't an item, but one whose check failed still is" {
   expect cursor.seen == Seen { count: 1, memory: no_id }
 }
 
+fn follows(_rule: Text, id: Int, seen: Seen<Int?>) -> Bool { id == (seen.memory else 0) + 1 }
+
+test "a supplier isn't blamed for the gap that a failed evaluator left" {
+  contract = Sequence<Text> { place: Place("ids"), items: :rule("consecutive") }
+  var cursor = contract.start(parties, no_id)
+  expect cursor.pull(follows, remember: keep_last, () => 1) == 1
+  expect cursor.pull((_, _, _) => busy() > 0, remember: keep_last, () => 2) fails Busy {}
+  expect cursor.pull(follows, remember: keep_last, () => 3) == 3
+}
+
 test "a source that fails isn't called again, and nothing is checked" {
   var cursor = ids.start(parties, no_id), pulls = 0
   expect cursor.pull(
