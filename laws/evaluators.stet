@@ -77,6 +77,39 @@ pub fn pull_with_traps(
   )
 }
 
+// The supplier gives `first` and then `second`. The rules of the second pull only hold if they're
+// shown what it really gave before.
+pub fn pull_after_traps(
+  take cursor: Cursor<Int, Int, Int?>,
+  first: Int,
+  second: Int?,
+  items: Evaluator,
+  second_truths: List<Int>,
+) -> Int? {
+  spec contract = old cursor.contract
+  spec owed_next = if second is none { contract.at_end } else { contract.items }
+
+  // An honest supplier is never blamed, whether or not its first item could be checked.
+  claim if contract.items.is_met(items.truths) and owed_next.is_met(second_truths) {
+    succeeds and result == second
+  }
+
+  past = Seen<Int?> { count: cursor.seen.count + 1, memory: first }
+  _ = cursor.pull(
+    items: (rule, _, _) => items.holds(rule),
+    at_end: (_, _) => false,
+    remember: keep_last,
+    source: () => first,
+  ) catch _ {}
+
+  cursor.pull(
+    items: (rule, _, seen) => seen == past and second_truths.has(rule),
+    at_end: (rule, seen) => seen == past and second_truths.has(rule),
+    remember: keep_last,
+    source: () => second,
+  )
+}
+
 pub fn guard_with_traps(
   contract: Object<Int>,
   parties: Parties,

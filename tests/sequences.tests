@@ -114,6 +114,44 @@ test "a supplier isn't blamed for the gap that a failed evaluator left" {
   expect cursor.pull(follows, remember: keep_last, () => 3) == 3
 }
 
+// What can go wrong in a pull through no fault of the items.
+type Mishap = no_mishap | source_fails | evaluator_fails | evaluator_meets_violation
+
+fn evaluate(holds: Bool, mishap: Mishap, inner: Violation) -> Bool {
+  match mishap {
+    :evaluator_fails => fail Busy {}
+    :evaluator_meets_violation => fail inner
+    :no_mishap | :source_fails => holds
+  }
+}
+
+test "an honest supplier is never blamed, whatever failed before" (
+  pulls: List<(i8?, Mishap)>,
+  inner: Violation,
+) {
+  var cursor = ids.start(parties, List<i8>()), given = List<i8>()
+  for (answer, mishap) in pulls {
+    past = Seen { count: given.size, memory: given }
+    {
+      pulled = cursor.pull(
+        items: (_, _, seen) => evaluate(seen == past, mishap, inner),
+        at_end: (_, seen) => evaluate(seen == past, mishap, inner),
+        remember: (edit all, item) => all.push(item),
+        source: () => if mishap is :source_fails { fail Busy {} } else { answer },
+      )
+
+      expect mishap is :no_mishap and pulled == answer
+    } catch problem {
+      match problem {
+        Violation(violation) => expect mishap is :evaluator_meets_violation and violation == inner
+        Busy(_) => expect mishap is :source_fails | :evaluator_fails
+      }
+    }
+
+    if mishap is not :source_fails and answer is some(item) { given.push(item) }
+  }
+}
+
 test "a source that fails isn't called again, and nothing is checked" {
   var cursor = ids.start(parties, no_id), pulls = 0
   expect cursor.pull(
