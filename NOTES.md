@@ -35,6 +35,7 @@
 - Only the first unmet part of a condition is reported, and no rule is evaluated once the answer is
   known. An empty `all_of` is met, and an empty `any_of` isn't.
 - An item that's rejected is dropped. It counts toward later positions, but isn't remembered.
-  The same goes for one whose evaluator failed. A source that fails gives no item, and isn't retried.
+  One whose evaluator failed is dropped and counted too, but is remembered, since it may be good. A
+  source that fails gives no item, and isn't retried.
 - `at_end` is checked each time that the source says it has no more, and never if the consumer stops
   early. A pull after the end goes to the source, as it would unchecked.

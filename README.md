@@ -77,7 +77,9 @@ interactions that go through this package are checked.
 
 ## Sequences
 Each pull calls the source once, and checks what it gave. A rule sees the item, how many came before
-it, and whatever `remember` kept of those.
+it, and whatever `remember` kept of those. A rejected item isn't remembered. One whose evaluator
+failed is, so that its supplier isn't blamed for a gap, though it isn't handed on. So have an
+evaluator return false for a malformed item, and only fail if it can't tell.
 ```stet
 import me/contracts { Parties, Place, Sequence, Violation, keep_last }
 
@@ -167,9 +169,9 @@ declare a callback as `fn() fails Violation | E`, since a violation can't be rec
   `show` function was passed.
 - A body runs exactly once, on the argument given, unless its precondition fails or its object is
   already broken. Then it never runs, and nor does a method's `remember`.
-- Each `pull` calls its source exactly once, and remembers an item once, only if it's accepted. Its
-  rules see the true count and, with `keep_last`, the last item that was accepted. With `snapshot`, a
-  method's postcondition sees the true prior state.
+- Each `pull` calls its source exactly once. It remembers an accepted item once, and a rejected one
+  never. Its rules see the true count and, with `keep_last`, the last item that wasn't rejected. With
+  `snapshot`, a method's postcondition sees the true prior state.
 - `over` pulls nothing. Each `next` calls the source exactly once, and ends just as `pull` would.
 
 **Failures and callbacks**
@@ -182,6 +184,7 @@ declare a callback as `fn() fails Violation | E`, since a violation can't be rec
   call, and a party that kept all of its own is never the culprit.
 - If a condition needs a rule whose evaluator fails, the call fails, and no body runs after that. A
   rule that comes after the answer is known can't make it fail.
+- If a good item couldn't be checked, its supplier isn't blamed for that at the next pull.
 
 **Where the proofs stop.** They're in proved.stet and laws/, and on the functions of src/. They cover
 every contract, whichever of its rules hold, for calls that return. They're checked with Ints for

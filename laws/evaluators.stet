@@ -17,6 +17,10 @@ spec fn Evaluator.accepts(self, condition: Condition<Int>) -> Bool {
   not condition.needs_any(@traps, @truths) and condition.is_met(@truths)
 }
 
+spec fn Evaluator.rejects(self, condition: Condition<Int>) -> Bool {
+  not condition.needs_any(@traps, @truths) and not condition.is_met(@truths)
+}
+
 pub fn check_with_traps(
   contract: Value<Int>,
   parties: Parties,
@@ -57,14 +61,16 @@ pub fn pull_with_traps(
   edit pulls: Int,
 ) -> Int? {
   spec contract = old cursor.contract
+  spec is_rejected = items.rejects(contract.items)
 
   claim pulls == old pulls + 1
   claim succeeds
     == if answer is none { at_end.accepts(contract.at_end) } else { items.accepts(contract.items) }
 
-  // An item that couldn't be checked is counted, but isn't remembered.
+  // Every item is counted, and only one that's found to break the contract isn't remembered.
   claim cursor.seen.count == old cursor.seen.count + if answer is none { 0 } else { 1 }
-  claim if fails { cursor.seen.memory == old cursor.seen.memory }
+  claim cursor.seen.memory
+    == if answer is none or is_rejected { old cursor.seen.memory } else { answer }
 
   cursor.pull(
     items: (rule, _, _) => items.holds(rule),

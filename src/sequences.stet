@@ -11,7 +11,7 @@ pub data Sequence<ItemRule = NoRule, EndRule = NoRule> {
 // What a sequence's rules know of its past.
 pub data Seen<Memory = ()> {
   count: Size,     // How many items the source gave earlier, including any that were rejected.
-  memory: Memory,  // What `remember` has kept of the items that were accepted.
+  memory: Memory,  // What `remember` has kept of the items that weren't rejected.
 }
 
 // The progress of one pass through a sequence.
@@ -36,6 +36,9 @@ pub fn keep_last<Item: Copy + Owned>(edit memory: Item?, item: Item) { memory = 
 
 // Calls `source` exactly once, and returns its answer if that keeps the contract. A rejected item
 // is dropped, and the next pull carries on after it.
+//
+// If `items` fails, the item is dropped too, but `remember` is still given it. So to keep a
+// malformed item from `remember`, have `items` return false.
 pub fn Cursor.pull<ItemRule: Shown, EndRule: Shown, Memory, Item, E>(
   edit self,
   items: readonly fn(ItemRule, Item, Seen<Memory>) -> Bool fails Violation | E = no_rules_of_two,
@@ -56,6 +59,9 @@ pub fn Cursor.pull<ItemRule: Shown, EndRule: Shown, Memory, Item, E>(
   // The item counts however its check ends, so that later ones are given their true positions.
   unmet = @contract.items.unmet_part(rule => items(rule, item, @seen)) catch problem {
     @seen.count += 1
+
+    // It may be a good item, and if it were forgotten, its supplier could be blamed for the gap.
+    remember(edit @seen.memory, item)
     fail problem
   }
 

@@ -101,7 +101,7 @@ test "a source's failure isn't an item, but one whose check failed still is" {
   expect cursor.pull(item_holds, end_holds, keep_last, () => busy()) fails Busy {}
   expect cursor.seen == Seen { count: 0, memory: no_id }
   expect cursor.pull((_, _, _) => busy() > 0, end_holds, keep_last, () => 7) fails Busy {}
-  expect cursor.seen == Seen { count: 1, memory: no_id }
+  expect cursor.seen == Seen { count: 1, memory: some(7) }
 }
 
 fn follows(_rule: Text, id: Int, seen: Seen<Int?>) -> Bool { id == (seen.memory else 0) + 1 }
