@@ -24,3 +24,9 @@ test "a contract that was read from JSON blames as the original does" {
 test "a report survives a trip through JSON" (violation: Violation) {
   expect json.decode<Violation>(json.encode(violation)) == violation
 }
+
+test "a contract can be written as JSON by itself" {
+  contract = Function<Text, Text> { place: Place("root"), requires: :rule("positive") }
+  expect json.encode_deep(contract)
+    == `{"place":{"root":"root","steps":[]},"requires":{"rule":"positive"},"ensures":"always"}`
+}
