@@ -1,4 +1,4 @@
-import contracts { Function, Parties, Place, Violation }
+import contracts { Condition, Function, Method, Object, Parties, Place, Sequence, Value, Violation }
 import json { Json }
 
 // A plugin's manifest, whose rules are names that the host looks up.
@@ -29,4 +29,41 @@ test "a contract can be written as JSON by itself" {
   contract = Function<Text, Text> { place: Place("root"), requires: :rule("positive") }
   expect json.encode_deep(contract)
     == `{"place":{"root":"root","steps":[]},"requires":{"rule":"positive"},"ensures":"always"}`
+}
+
+type Rule = positive | at_most(Int)
+
+Rule is Json
+
+fn survives_json<T: Json + Equal + Owned>(value: T) -> Bool {
+  json.decode_strict<T>(json.encode_deep(value)) == value
+}
+
+test "every kind of contract survives a trip through JSON by itself" (
+  value: Value<Rule>,
+  function: Function<Rule, Text>,
+  sequence: Sequence<Rule, Text>,
+  object: Object<Rule>,
+  method: Method<Rule, Text>,
+) {
+  expect survives_json(value) and survives_json(function) and survives_json(sequence)
+  expect survives_json(object) and survives_json(method)
+}
+
+test "a contract that leaves out its rule types survives it too" (
+  function: Function,
+  sequence: Sequence,
+  object: Object,
+  method: Method,
+) {
+  expect survives_json(function) and survives_json(sequence)
+  expect survives_json(object) and survives_json(method)
+}
+
+test "parties, places and conditions survive it too" (
+  parties: Parties,
+  place: Place,
+  condition: Condition<Rule>,
+) {
+  expect survives_json(parties) and survives_json(place) and survives_json(condition)
 }
