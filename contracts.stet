@@ -9,8 +9,14 @@ part src/conditions, src/blame, src/values, src/functions, src/sequences, src/it
 
 import json { Json }
 
-// Contracts and reports can be saved or sent. A user's own line for Json covers the other types,
-// but not these, since they choose how they print.
+// Contracts, their parties and reports can be saved or sent.
+pub Parties is Json
 pub Place is Json
+pub NoRule is Json
 pub Condition<Rule: Json> is Json
+pub Value<Rule: Json> is Json
+pub Function<Pre: Json, Post: Json> is Json
+pub Sequence<ItemRule: Json, EndRule: Json> is Json
+pub Object<Invariant: Json> is Json
+pub Method<Pre: Json, Post: Json> is Json
 pub Violation is Json

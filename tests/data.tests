@@ -67,3 +67,12 @@ test "parties, places and conditions survive it too" (
 ) {
   expect survives_json(parties) and survives_json(place) and survives_json(condition)
 }
+
+type BareRule = non_empty | shorter_than(Int)
+data Settings { names: Sequence<BareRule> }
+
+Settings is Json
+
+test "inside a user's record, a rule type needs no line of its own" (settings: Settings) {
+  expect survives_json(settings)
+}
