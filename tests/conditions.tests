@@ -73,3 +73,38 @@ test "conditions follow Boolean logic" (condition: Condition<Letter>, truths: Li
   expect (unmet is none) == is_true(condition, truths)
   if unmet is some(part) { expect not is_true(part, truths) }
 }
+
+// Evaluators can't edit a variable, so they say what they were asked through a port.
+port Trace {
+  asked(letter: Letter) readonly
+}
+
+// The rules that it takes to know the answer, going from left to right.
+fn needed(condition: Condition<Letter>, truths: [Letter]) -> List<Letter> {
+  match condition {
+    :always => []
+    :rule(letter) => [letter]
+    :all_of(parts) => needed_until(false, parts, truths)
+    :any_of(parts) => needed_until(true, parts, truths)
+    :opposite(inner) => needed(inner, truths)
+    :when(premise, consequence) => needed_until(false, [premise, consequence], truths)
+  }
+}
+
+fn needed_until(decisive: Bool, parts: [Condition<Letter>], truths: [Letter]) -> List<Letter> {
+  last = parts.find_where(part => is_true(part, truths) == decisive) else parts.size
+  parts.first_items(last + 1).flat_map(part => needed(part, truths))
+}
+
+// A rule may be slow, or read a clock and answer differently the second time.
+test "each rule that's needed is evaluated once, in order" (
+  condition: Condition<Letter>,
+  truths: List<Letter>,
+) {
+  _ = condition.unmet_part(letter => {
+    Trace.asked(letter)
+    truths.has(letter)
+  })
+
+  expect Trace.asked.calls.map(call => call.args.letter) == needed(condition, truths)
+}
