@@ -172,7 +172,8 @@ declare a callback as `fn() fails Violation | E`, since a violation can't be rec
 - Each `pull` calls its source exactly once. It remembers an accepted item once, and a rejected one
   never. Its rules see the true count and, with `keep_last`, the last item that wasn't rejected. With
   `snapshot`, a method's postcondition sees the true prior state.
-- `over` pulls nothing. Each `next` calls the source exactly once, and ends just as `pull` would.
+- `over` pulls nothing. Each `next` calls the source exactly once, and ends just as `pull` would,
+  with rules that look at the item, the count and the memory.
 
 **Failures and callbacks**
 - Any violation that comes out of a function's body, a method's body or a source is passed on whole,
@@ -189,16 +190,14 @@ declare a callback as `fn() fails Violation | E`, since a violation can't be rec
 **Where the proofs stop.** They're in proved.stet and laws/, and on the functions of src/. They cover
 every contract, whichever of its rules hold, for calls that return. They're checked with Ints for
 rules and values, with `keep_last` and `snapshot` for remembering, and with evaluators that always
-give the same answer to the same question. The law of `over` uses evaluators that only look at the
-rule. Bodies and sources fail with a declared `Violation` or with one sample type, so a violation
-inside a bare `E` isn't covered (see Objects).
+give the same answer to the same question. Bodies and sources fail with a declared `Violation` or
+with one sample type, so a violation inside a bare `E` isn't covered (see Objects).
 
 **These are only tested:**
 - other types, and other ways to remember;
 - that an evaluator's failure comes out unchanged, and what happens when both a method and its
   invariant's evaluator fail;
 - the order of a method's checks, and that its `pre` and `post` never see a broken state;
-- the items and the memory that `over` shows its rules;
 - `show` functions, how conditions and reports print, JSON and `into_state`;
 - that the compiler refuses to edit a guarded state or a cursor except by a checked call.
 

@@ -17,15 +17,15 @@ pub Source is Iterator {
   }
 }
 
-// Which rules hold of an item, and which hold at the end.
-pub data SequenceTruths { items: List<Int>, at_end: List<Int> }
+// Which rules hold of `item`, and which hold at the end, after `seen`. None holds of anything else.
+pub data SequenceTruths { item: Int, seen: Seen<Int?>, items: List<Int>, at_end: List<Int> }
 
-fn item_holds(rule: Int, _item: Int, _seen: Seen<Int?>, truths: SequenceTruths) -> Bool {
-  truths.items.has(rule)
+fn item_holds(rule: Int, item: Int, seen: Seen<Int?>, truths: SequenceTruths) -> Bool {
+  item == truths.item and seen == truths.seen and truths.items.has(rule)
 }
 
-fn end_holds(rule: Int, _seen: Seen<Int?>, truths: SequenceTruths) -> Bool {
-  truths.at_end.has(rule)
+fn end_holds(rule: Int, seen: Seen<Int?>, truths: SequenceTruths) -> Bool {
+  seen == truths.seen and truths.at_end.has(rule)
 }
 
 pub type Checked = CheckedIterator<Int, Int, Int?, Source>
