@@ -2,10 +2,18 @@
 
 ## Open questions about the spec
 - **Should a violation outlive a `catch`?** It's an ordinary failure here, so a provider can catch
-  the one that a callback gave it, and carry on. The bad value still gets no further. A host that
-  wants every violation records it in its own callback, before the provider sees it.
+  the one that a callback gave it, and carry on, or fail with a report of its own that blames the
+  client. The bad value still gets no further. A host that wants every violation records it in its
+  own callback, before the provider sees it. The alternative is for every checked call to write its
+  violations to a log that the host provides.
 - **What follows a violation?** The spec doesn't say. Here a sequence can be pulled again, and an
-  object is left as its method left it. Neither is closed or rolled back.
+  object is left as its method left it. Neither is closed or rolled back. So if a client's bad
+  callback interrupts a method, the client is blamed once, and the supplier at each later call, for
+  the invariant. `state` and `into_state` give the broken state without a check. The alternative is
+  for the object to keep the first violation, and fail with it again, in `into_state` too.
+- **Should a sequence go on after its evaluator fails?** It does here. The item is lost, but is
+  remembered so that an honest supplier isn't blamed for the gap. If it was in fact bad, nobody is
+  blamed for it, and later items are judged against it. The alternative is to refuse later pulls.
 - **Should a method that fails owe the invariant at once?** It does here, unless a violation stopped
   it. But Stet lets no code look inside a generic failure. So if a generic wrapper takes its callback
   as `fn() fails E`, a violation in that callback counts as an ordinary failure, and a broken
@@ -17,7 +25,7 @@
    argument, and the provider for a bad result or a broken invariant.
 2. The roles swap for a callback, and swap again at each level of nesting.
 3. If a precondition fails, the body never runs.
-4. A value that breaks its contract is never handed on.
+4. A checked call never hands on a value that breaks its contract.
 5. When every promise is kept, I get just what unchecked code would give me, and the body runs once.
 6. Checking a sequence pulls no item that I didn't ask for.
 7. A report names the place, the promise and the part of the condition that were broken.
@@ -28,7 +36,8 @@
 - A failure of a body, a source or an evaluator passes through unchanged, and blames nobody. No
   postcondition is checked after a body fails. A panic isn't caught.
 - A method that fails still owes the invariant, and breaking it is reported in place of that failure.
-  But if the failure was itself a violation, that's the one reported.
+  But if the failure was itself a violation, that's the one reported. If the invariant's evaluator
+  fails too, its failure comes out in place of the method's.
 - A method's call checks the invariant, then the precondition, runs `remember` and the body, and
   checks the invariant and then the postcondition. So a broken object refuses every later call, and
   blames its supplier, even if it was a client's bad callback that interrupted it.

@@ -75,6 +75,10 @@ pass the same `Parties` everywhere. `.argument(name)` swaps the roles, while `.r
 Check a callback by calling its contract in the closure that you hand over, as the demo does. Only
 interactions that go through this package are checked.
 
+A `Violation` is an ordinary failure, so code that it passes through can catch it, or fail with
+another that blames someone else. If you don't trust that code, record the violation in your closure
+before you pass it on.
+
 ## Sequences
 Each pull calls the source once, and checks what it gave. A rule sees the item, how many came before
 it, and whatever `remember` kept of those. A rejected item isn't remembered. One whose evaluator
@@ -152,7 +156,8 @@ expect balance_after(101) fails Violation { culprit: "bank", promise: :invariant
 ```
 A method that fails still owes the invariant, unless a violation stopped it. In a generic wrapper,
 declare a callback as `fn() fails Violation | E`, since a violation can't be recognized inside a bare
-`E`, and the invariant that it interrupted would be reported in its place.
+`E`, and the invariant that it interrupted would be reported in its place. Nothing is rolled back, so
+after a call fails, `state` and `into_state` may give you a broken state.
 
 ## What's proved
 **Conditions and places**
@@ -182,7 +187,8 @@ declare a callback as `fn() fails Violation | E`, since a violation can't be rec
 - The same goes for any other failure, except that a method still owes the invariant. If it left
   that broken, its supplier is blamed instead.
 - In a call with a callback that's handed a callback of its own, a broken promise always fails the
-  call, and a party that kept all of its own is never the culprit.
+  call, and a party that kept all of its own is never the culprit. That's if neither party catches a
+  violation or makes one up.
 - If a condition needs a rule whose evaluator fails, the call fails, and no body runs after that. A
   rule that comes after the answer is known can't make it fail.
 - If a good item couldn't be checked, its supplier isn't blamed for that at the next pull.

@@ -37,6 +37,34 @@ test "a callback's argument is owed by the provider, and its result by the clien
   }
 }
 
+// A provider that misuses its callback, and catches the violation.
+fn cover_up(does_rewrite: Bool, call_back: fn(Int) -> Int fails Violation) -> Int {
+  call_back(0) catch violation {
+    if does_rewrite {
+      fail Violation { ..violation, culprit: "app", victim: "library" }
+    }
+
+    1
+  }
+}
+
+// See the open question in NOTES.md.
+test "a provider can hide or rewrite a violation, but not one that the client recorded first" {
+  does_rewrite = each(false, true)
+  var recorded = List<Text>(), reported = List<Text>()
+  _ = call(apply, parties, 1, _ => cover_up(does_rewrite, n => {
+    call(callback, parties, n, m => m) catch violation {
+      recorded.push(violation.culprit)
+      fail violation
+    }
+  })) catch violation {
+    reported.push(violation.culprit)
+  }
+
+  expect reported.join(" ") == if does_rewrite { "app" } else { "" }
+  expect recorded == ["library"]
+}
+
 test "a function that's returned keeps the roles of the one that returned it" {
   (place, caller, supplier) = each(
     (apply.place.result("g"), "app", "library"),

@@ -147,6 +147,15 @@ test "a bad callback is reported ahead of the damage that it interrupted" {
     state.items.push(item)
     state.total += weigh.call(parties, item, post: (_, _, weight) => weight > 0, _ => -1)
   }) fails Violation { culprit: "test", condition: "positive", .. }
+
+  // The damage stays, and counts against the supplier. See the open question in NOTES.md.
+  expect checked_pop(edit stack, pop_item) fails Violation {
+    culprit: "stack",
+    promise: :invariant_on_entry,
+    ..,
+  }
+
+  expect stack.into_state() == Stack { items: [1], total: 0 }
 }
 
 unique type Counter { count: Int }
