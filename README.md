@@ -45,8 +45,11 @@ The last of those prints as:
     math broke a promise to app at root: postcondition not_too_large isn't met (result: 5)
 
 A `Violation` also has each part of that as a field. It only includes the values involved if you
-pass a `show` function, such as `shown`. Contracts and violations can be compared, and written as
-JSON.
+pass a `show` function, such as `shown`.
+
+Contracts and violations can be compared, and written as JSON. Give your rule type a line such as
+`RootPre is Json`, and write a contract with `json.encode_deep`. Read one with `json.decode_strict`,
+since `json.decode` skips a misspelled `requires`, and so leaves that condition unchecked.
 
 | Contract | It's checked by | Its conditions |
 |-|-|-|
@@ -91,15 +94,15 @@ type IdRule = rising
 
 const ids = Sequence<IdRule> { place: Place("ids"), items: :rule(:rising) }
 
-fn read_ids(line: Str, wanted: Int) -> List<Int> fails Violation {
+fn read_ids(stored: [Int], wanted: Int) -> List<Int> fails Violation {
   no_id: Int? = none
   var cursor = ids.start(Parties { provider: "database", client: "app" }, no_id)
-  var words = line.words(), found = List<Int>()
+  var found = List<Int>()
   while found.size < wanted {
     next = cursor.pull(
       items: (_, id, seen) => seen.memory is not some(previous) or previous < id,
       remember: keep_last,
-      source: () => words.next()?.to_int(),
+      source: () => stored.get(found.size),
     )
 
     found.push(next else break)
@@ -108,8 +111,8 @@ fn read_ids(line: Str, wanted: Int) -> List<Int> fails Violation {
   found
 }
 
-expect read_ids("2 7 4", 2) == [2, 7]
-expect read_ids("2 7 4", 3) fails Violation { culprit: "database", promise: :item(2), .. }
+expect read_ids([2, 7, 4], 2) == [2, 7]
+expect read_ids([2, 7, 4], 3) fails Violation { culprit: "database", promise: :item(2), .. }
 ```
 For a `for` loop, or code that expects an Iterator, `cursor.over(iterator, items, at_end, remember)`
 makes a checked one. It takes named functions, which can be `no_rules` and `keep_nothing`.

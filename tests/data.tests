@@ -76,3 +76,8 @@ Settings is Json
 test "inside a user's record, a rule type needs no line of its own" (settings: Settings) {
   expect survives_json(settings)
 }
+
+test "a strict reader refuses a misspelled condition" {
+  misspelled = `{"place":{"root":"root","steps":[]},"require":{"rule":"positive"}}`
+  expect json.decode_strict<Function<Text>>(misspelled) fails json.Error { path: "require", .. }
+}
