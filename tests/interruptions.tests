@@ -1,0 +1,132 @@
+// Who's blamed at later calls, once a violation has stopped a method halfway.
+import contracts { Function, Guarded, Method, Object, Parties, Place, Violation, shown }
+
+// A plugin's bag holds a number, which has to be even.
+type Bag = Guarded<Text, Int>
+
+data Busy {}
+data GaveUp {}
+
+const parties = Parties { provider: "plugin", client: "host" }
+const contract = Object<Text> { place: Place("bag"), invariant: :rule("balanced") }
+
+const weigh = Function<Text, Text> {
+  place: contract.place.method("add").argument("weigh"),
+  requires: :rule("named"),
+  ensures: :rule("positive"),
+}
+
+const bad_weight = "host broke a promise to plugin at bag > method add > argument weigh: postcondition positive isn't met (result: -1)"
+
+const unbalanced =
+  "plugin broke a promise to host at bag > method add: invariant balanced isn't met"
+
+fn is_balanced(_rule: Text, number: Int) -> Bool { number % 2 == 0 }
+fn new_bag() -> Bag { contract.guard(parties, 0, is_balanced) }
+
+// The host's callback, which gives `answer`.
+fn weight_of(name: Str, answer: Int) -> Int fails Violation {
+  weigh.call(
+    parties,
+    name,
+    pre: (_, given) => not given.is_empty(),
+    post: (_, _, weight) => weight > 0,
+    body: _ => answer,
+    show_result: shown,
+  )
+}
+
+fn add(edit number: Int, answer: Int, name: Str = "fig") {
+  number += 1
+  number += weight_of(name, answer)
+}
+
+// Calls a method, and returns the violation that it fails with, if any.
+fn run(edit bag: Bag, name: Str, body: fn(edit Int) fails Violation | GaveUp) -> Violation? {
+  bag.call(
+    Method { name },
+    (),
+    is_balanced,
+    (edit number, _) => body(edit number),
+  ) catch Violation(violation) {
+    return violation
+  }
+
+  none
+}
+
+fn report(edit bag: Bag, name: Str, body: fn(edit Int) fails Violation | GaveUp) -> Text {
+  if run(edit bag, name, body) is some(violation) { "{violation}" } else { "kept" }
+}
+
+test "the host's bad answer is what every later call reports" {
+  var bag = new_bag(), bodies = 0, violations = List<Violation?>()
+  for answer in [-1, 1, 1] {
+    violations.push(run(edit bag, "add", (edit number) => {
+      bodies += 1
+      add(edit number, answer)
+    }))
+  }
+
+  violations.push(run(edit bag, "size", (edit _) => bodies += 1))
+  first = violations[0] else panic("the first answer is bad")
+  expect "{first}" == bad_weight
+  expect violations == [some(first), some(first), some(first), some(first)]
+  expect bodies == 1
+  expect bag.into_state() == 1
+}
+
+fn weigh_then_add(edit number: Int, answer: Int) { number += 1 + weight_of("fig", answer) }
+
+test "a violation that did no damage is no excuse for later damage" {
+  var bag = new_bag()
+  expect report(edit bag, "add", (edit number) => weigh_then_add(edit number, -1)) == bad_weight
+  expect bag.state == 0
+  expect report(edit bag, "add", (edit number) => weigh_then_add(edit number, 1)) == "kept"
+  expect bag.state == 2
+  expect report(edit bag, "spoil", (edit number) => number += 1)
+    == "plugin broke a promise to host at bag > method spoil: invariant balanced isn't met"
+  expect report(edit bag, "add", (edit number) => weigh_then_add(edit number, 1))
+    == "{unbalanced} on entry"
+}
+
+test "a violation of the plugin's own is repeated too" {
+  var bag = new_bag()
+  for _ in 0..2 {
+    expect report(edit bag, "add", (edit number) => add(edit number, 1, name: ""))
+      == "plugin broke a promise to host at bag > method add > argument weigh: precondition named isn't met"
+  }
+}
+
+test "a method that catches a violation answers for the state that it leaves" {
+  var bag = new_bag()
+  expect report(edit bag, "add", (edit number) => add(edit number, -1) catch _ {}) == unbalanced
+  expect report(edit bag, "add", (edit number) => add(edit number, 1)) == "{unbalanced} on entry"
+}
+
+test "so does one that fails for a reason of its own" {
+  var bag = new_bag()
+  expect report(edit bag, "add", (edit number) => {
+    number += 1
+    fail GaveUp {}
+  }) == unbalanced
+
+  expect report(edit bag, "add", (edit number) => add(edit number, 1)) == "{unbalanced} on entry"
+}
+
+fn busy(_rule: Text, _number: Int) -> Bool { fail Busy {} }
+
+test "the violation outlasts a failed evaluator, and comes ahead of a bad argument" {
+  var bag = new_bag()
+  first =
+    run(edit bag, "add", (edit number) => add(edit number, -1)) else panic("the answer is bad")
+
+  expect bag.call(Method { name: "add" }, 1, busy, add) fails Busy {}
+  expect bag.call(
+    Method<Text> { name: "add", requires: :rule("positive") },
+    -1,
+    sound: is_balanced,
+    pre: (_, _, amount) => amount > 0,
+    body: (edit number, amount) => add(edit number, amount),
+  ) fails first
+}
