@@ -6,7 +6,7 @@
 // laws also say that it's shown the right ones. Nothing that's passed in fails here: the parts in
 // laws/ cover that.
 
-part laws/failures, laws/callbacks, laws/iterators, laws/evaluators
+part laws/failures, laws/callbacks, laws/iterators, laws/evaluators, laws/interruptions
 
 import ./contracts {
   CheckedIterator, Condition, Cursor, Evidence, Function, Guarded, Method, Object, Parties, Place,

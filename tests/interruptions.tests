@@ -130,3 +130,77 @@ test "the violation outlasts a failed evaluator, and comes ahead of a bad argume
     body: (edit number, amount) => add(edit number, amount),
   ) fails first
 }
+
+// What an evaluator says. It's drawn anew each time, since one may look beyond the state.
+type Verdict = met | unmet | fails_busy | fails_with(Violation)
+type Ending = returns | gives_up | stopped(Violation) | hidden(Violation)
+data Call { entry: Verdict, is_allowed: Bool, ending: Ending, exit: Verdict, is_result_good: Bool }
+
+fn Verdict.say(self) -> Bool fails Violation | Busy {
+  match self {
+    :met => true
+    :unmet => false
+    :fails_busy => fail Busy {}
+    :fails_with(violation) => fail violation
+  }
+}
+
+fn raise(violation: Violation) { fail violation }
+
+// Lets `callback` stop the body from inside a bare E, where no violation can be recognized.
+fn Call.make_with<E>(self, edit bag: Bag, callback: fn() fails E)
+    fails Violation | Busy | GaveUp | E {
+  prior = bag.state
+  bag.call(
+    Method<Text, Text> { name: "add", requires: :rule("named"), ensures: :rule("grows") },
+    (),
+    sound: (_, runs) => if runs == prior { @entry.say() } else { @exit.say() },
+    pre: (_, _, _) => @is_allowed,
+    post: (_, _) => @is_result_good,
+    body: (edit runs, _) => {
+      runs += 1
+      match @ending {
+        :returns => {}
+        :gives_up => fail GaveUp {}
+        :stopped(violation) => fail violation
+        :hidden(_) => callback()
+      }
+    },
+  )
+}
+
+fn Call.make(self, edit bag: Bag) {
+  @make_with(edit bag, () => if @ending is :hidden(violation) { raise(violation) })
+}
+
+// The object broke during or after the last call that found it sound.
+fn cause_of_damage(history: [Call]) -> Violation? {
+  last_sound = try history.last_where(call => call.entry is :met)
+  :stopped(violation) = last_sound.ending else return none
+  if last_sound.is_allowed { violation } else { none }
+}
+
+// What the next call would report, if it found the invariant unmet.
+fn report_if_broken(take bag: Bag) -> Violation {
+  bag.call(Method { name: "size" }, (), (_, _) => false, (edit _, _) => {}) catch violation {
+    return violation
+  }
+
+  panic("a broken object was called")
+}
+
+test "whatever calls came before, a broken object reports what broke it" (calls: List<Call>) {
+  var bag = new_bag()
+  for at, call in calls {
+    call.make(edit bag) catch _ {}
+    violation = report_if_broken(bag)
+    if cause_of_damage(calls[..at + 1]) is some(cause) {
+      expect violation == cause
+    } else {
+      expect "{violation}"
+        == "plugin broke a promise to host at bag > method size: invariant balanced isn't met on entry"
+    }
+  }
+
+  expect bag.state == calls.count(call => call.entry is :met and call.is_allowed)
+}

@@ -9,6 +9,7 @@ port Trace {
 type Fault =
   | no_fault
   | broken_on_entry
+  | interrupted_earlier
   | bad_argument
   | breaks_invariant
   | bad_result
@@ -52,10 +53,10 @@ fn misbehave(edit is_sound: Bool, fault: Fault) {
 
 fn call_with(fault: Fault) {
   var object = open_account()
-  if fault is :broken_on_entry {
+  if fault is :broken_on_entry | :interrupted_earlier {
     object.call(
       Method { name: "wreck" },
-      Fault.breaks_invariant,
+      if fault is :broken_on_entry { Fault.breaks_invariant } else { :breaks_and_meets_violation },
       (_, ok) => ok,
       misbehave,
     ) catch _ {}
@@ -79,6 +80,7 @@ test "each step runs in its turn, and none runs once a promise is broken" {
   (fault, steps) = each(
     (Fault.no_fault, "invariant pre remember body invariant post"),
     (:broken_on_entry, "invariant"),
+    (:interrupted_earlier, "invariant"),
     (:bad_argument, "invariant pre"),
     (:breaks_invariant, "invariant pre remember body invariant"),
     (:bad_result, "invariant pre remember body invariant post"),
@@ -105,6 +107,7 @@ fn report(fault: Fault) -> Text {
 test report {
   :no_fault                   => "kept"
   :broken_on_entry            => "bank broke a promise to teller at account > method withdraw: invariant solvent isn't met on entry"
+  :interrupted_earlier        => "teller broke a promise to bank at account > method withdraw > argument approve: postcondition signed isn't met"
   :bad_argument               =>
     "teller broke a promise to bank at account > method withdraw: precondition positive isn't met"
   :breaks_invariant           =>
