@@ -6,11 +6,6 @@
   client. The bad value still gets no further. A host that wants every violation records it in its
   own callback, before the provider sees it. The alternative is for every checked call to write its
   violations to a log that the host provides.
-- **What follows a violation?** The spec doesn't say. Here a sequence can be pulled again, and an
-  object is left as its method left it. Neither is closed or rolled back. So if a client's bad
-  callback interrupts a method, the client is blamed once, and the supplier at each later call, for
-  the invariant. `state` and `into_state` give the broken state without a check. The alternative is
-  for the object to keep the first violation, and fail with it again, in `into_state` too.
 - **Should a sequence go on after its evaluator fails?** It does here. The item is lost, but is
   remembered so that an honest supplier isn't blamed for the gap. If it was in fact bad, nobody is
   blamed for it, and later items are judged against it. The alternative is to refuse later pulls.
@@ -22,7 +17,7 @@
 
 ## Rules that must always hold
 1. Whoever supplied the offending value is blamed, and never the other party: the caller for a bad
-   argument, and the provider for a bad result or a broken invariant.
+   argument, and the provider for a bad result or an invariant that it broke.
 2. The roles swap for a callback, and swap again at each level of nesting.
 3. If a precondition fails, the body never runs.
 4. A checked call never hands on a value that breaks its contract.
@@ -31,6 +26,9 @@
 7. A report names the place, the promise and the part of the condition that were broken.
 8. A violation keeps its whole report on the way out through a function, a method or a sequence,
    apart from the generic case above.
+9. If the other party's broken promise interrupts my method, I'm not blamed for the state that it
+   left, however many calls follow. The generic case is an exception here too.
+10. If I break my own invariant, I'm blamed, whatever violations the object came through earlier.
 
 ## Other rules that a user would notice
 - A failure of a body, a source or an evaluator passes through unchanged, and blames nobody. No
@@ -39,8 +37,14 @@
   But if the failure was itself a violation, that's the one reported. If the invariant's evaluator
   fails too, its failure comes out in place of the method's.
 - A method's call checks the invariant, then the precondition, runs `remember` and the body, and
-  checks the invariant and then the postcondition. So a broken object refuses every later call, and
-  blames its supplier, even if it was a client's bad callback that interrupted it.
+  checks the invariant and then the postcondition. So a broken object refuses every later call.
+- If a violation stopped a method's body, each later call that finds the invariant unmet on entry
+  fails with that same violation, whoever it blames. Once a call finds it met, the violation is never
+  reported again, even if that call's argument is refused. A call whose evaluator fails on entry
+  changes nothing. An object that was broken in any other way blames its supplier, even if its method
+  caught a violation and returned.
+- After a violation, nothing is rolled back or closed. A sequence can be pulled again, and `state` and
+  `into_state` are unchecked, so that a user can inspect or salvage a broken state.
 - Only the first unmet part of a condition is reported, and no rule is evaluated once the answer is
   known. An empty `all_of` is met, and an empty `any_of` isn't.
 - An item that's rejected is dropped. It counts toward later positions, but isn't remembered.

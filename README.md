@@ -157,10 +157,15 @@ expect balance_after(30) == 70
 expect balance_after(-5) fails Violation { culprit: "teller", .. }
 expect balance_after(101) fails Violation { culprit: "bank", promise: :invariant, .. }
 ```
-A method that fails still owes the invariant, unless a violation stopped it. In a generic wrapper,
-declare a callback as `fn() fails Violation | E`, since a violation can't be recognized inside a bare
-`E`, and the invariant that it interrupted would be reported in its place. Nothing is rolled back, so
-after a call fails, `state` and `into_state` may give you a broken state.
+A method that fails still owes the invariant, unless a violation stopped it, as when its callback
+gives a bad answer. The object then keeps that violation in `interruption`. Each later call that finds
+the invariant unmet fails with it again, and the first to find the invariant met forgets it. An object
+that was broken in any other way blames its supplier.
+
+In a generic wrapper, declare a callback as `fn() fails Violation | E`, since a violation can't be
+recognized inside a bare `E`. The invariant that it interrupted would be reported in its place, then
+and at later calls. Nothing is rolled back, so after a call fails, `state` and `into_state` may give
+you a broken state.
 
 ## What's proved
 **Conditions and places**
@@ -171,8 +176,9 @@ after a call fails, `state` and `into_state` may give you a broken state.
 **Checked calls**
 - `check`, `guard`, `pull` and both `call`s succeed exactly when their conditions are met, and then
   hand on the value, item or result unchanged.
-- Otherwise they blame the caller for a precondition, and the supplier for anything else.
-- A report has the place and the promise that were broken, with an item's position. It names the
+- Otherwise they blame the caller for a precondition, and the supplier for anything else, unless an
+  interrupted object repeats its violation.
+- A new report has the place and the promise that were broken, with an item's position. It names the
   part of the condition that's at fault, and that part really is unmet. It holds no values if no
   `show` function was passed.
 - A body runs exactly once, on the argument given, unless its precondition fails or its object is
@@ -189,6 +195,11 @@ after a call fails, `state` and `into_state` may give you a broken state.
   source leaves its cursor as it was.
 - The same goes for any other failure, except that a method still owes the invariant. If it left
   that broken, its supplier is blamed instead.
+- After a violation stops a method's body, every call that finds the object broken fails with that
+  same violation, and runs no body. That holds until a call finds it sound, however many come first,
+  and even if their evaluators fail.
+- Once a call has found an object sound, no earlier violation is repeated. Unless a new one stops a
+  body, later calls that find it broken blame its supplier.
 - In a call with a callback that's handed a callback of its own, a broken promise always fails the
   call, and a party that kept all of its own is never the culprit. That's if neither party catches a
   violation or makes one up.

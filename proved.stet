@@ -172,6 +172,7 @@ pub fn guard_object(
     result.contract == contract and result.parties == parties and result.state == state
   }
 
+  claim if succeeds { result.interruption is none }
   claim if fails violation { blames_supplier(violation, parties, contract.place) }
   claim if fails violation {
     reports(violation, contract.place, :invariant, contract.invariant, truths)
@@ -197,6 +198,7 @@ pub fn call_method(
   spec contract = old object.contract
   spec place = contract.place.method(method.name)
   spec was_sound = contract.invariant.is_met(truths.before)
+  spec repeats_violation = not was_sound and old object.interruption is not none
   spec is_allowed = method.requires.is_met(truths.pre)
   spec stays_sound = next == old object.state or contract.invariant.is_met(truths.after)
 
@@ -212,14 +214,16 @@ pub fn call_method(
     == (was_sound and is_allowed and stays_sound and method.ensures.is_met(truths.post))
   claim if succeeds { result == answer }
   claim if fails violation {
-    if was_sound and not is_allowed {
+    if repeats_violation {
+      violation == old object.interruption
+    } else if was_sound and not is_allowed {
       blames_caller(violation, object.parties, contract.place)
     } else {
       blames_supplier(violation, object.parties, contract.place)
     }
   }
 
-  claim if fails violation {
+  claim if not repeats_violation and fails violation {
     if not was_sound {
       reports(violation, place, :invariant_on_entry, contract.invariant, truths.before)
     } else if not is_allowed {
@@ -231,6 +235,7 @@ pub fn call_method(
     }
   }
 
+  claim object.interruption == if was_sound { none } else { old object.interruption }
   claim object.contract == contract and object.parties == old object.parties
 
   prior = object.state

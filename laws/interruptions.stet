@@ -12,17 +12,19 @@ fn attempt(
   after: Evaluator,
 ) -> Failure? {
   prior = object.state
-  failure_of(() => object.call(
-    method,
-    (),
-    sound: (rule, state) => if state == prior { before.holds(rule) } else { after.holds(rule) },
-    pre: (rule, _, _) => pre_truths.has(rule),
-    post: (_, _) => false,
-    body: (edit state, _) => {
-      state += 1
-      if failure is some(problem) { _ = problem.raise() }
-    },
-  ))
+  failure_of(
+    () => object.call(
+      method,
+      (),
+      sound: (rule, state) => if state == prior { before.holds(rule) } else { after.holds(rule) },
+      pre: (rule, _, _) => pre_truths.has(rule),
+      post: (_, _) => false,
+      body: (edit state, _) => {
+        state += 1
+        if failure is some(problem) { _ = problem.raise() }
+      },
+    )
+  )
 }
 
 // A call of any method, whose argument may be good or bad. `sound` evaluates the invariant.
@@ -33,7 +35,10 @@ fn Call.make(self, edit object: Guarded<Int, Int>, failure: Failure? = none) -> 
 }
 
 spec fn Call.finds_sound(self, contract: Object<Int>) -> Bool { @sound.accepts(contract.invariant) }
-spec fn Call.finds_broken(self, contract: Object<Int>) -> Bool { @sound.rejects(contract.invariant) }
+
+spec fn Call.finds_broken(self, contract: Object<Int>) -> Bool {
+  @sound.rejects(contract.invariant)
+}
 
 spec fn Call.runs_body(self, contract: Object<Int>) -> Bool {
   @finds_sound(contract) and @method.requires.is_met(@pre_truths)
@@ -54,12 +59,15 @@ pub fn call_after_interruption(
     and last.finds_broken(contract)
 
   // Nobody is accused anew over the state that an interrupted method left, and no body runs on it.
-  claim if stays_broken { result == :violation(violation) and object.state == old object.state + 1 }
+  claim if stays_broken {
+    result == :violation(violation) and object.state == old object.state + 1
+  }
 
   _ = first.make(edit object, :violation(violation))
   spec interrupted = object
   for call in between {
     invariant if stays_broken { identical(object, interrupted) }
+
     _ = call.make(edit object)
   }
 
@@ -94,6 +102,7 @@ pub fn call_after_own_damage(
   spec damaged = object
   for call in between {
     invariant if stays_broken { identical(object, damaged) }
+
     _ = call.make(edit object)
   }
 

@@ -25,6 +25,8 @@ pub type Guarded<Invariant, State> {
   pub readonly contract: Object<Invariant>,
   pub readonly parties: Parties,
   pub readonly state: State,
+  // The violation that stopped the last body to run, until a call finds the invariant met.
+  pub readonly interruption: Violation? = none,
 }
 
 // Puts a state under the contract, provided that it starts out meeting the invariant.
@@ -53,7 +55,8 @@ pub fn snapshot<State: Copy>(state: State) -> State { state }
 // and the postcondition afterward. So neither evaluator is ever shown a broken state, over which it
 // might panic, or blame the wrong party.
 //
-// Nothing is rolled back. An object that's left broken refuses further calls, and blames its
+// Nothing is rolled back, and an object that's left broken refuses further calls. If a violation
+// stopped the body that left it so, they fail with that violation. Otherwise they blame its
 // supplier.
 pub fn Guarded.call<Invariant: Shown, State, Pre: Shown, Post: Shown, Argument, Before: Owned, Result: Owned, E>(
   edit self,
@@ -70,6 +73,7 @@ pub fn Guarded.call<Invariant: Shown, State, Pre: Shown, Post: Shown, Argument, 
   show_state: readonly fn(State) -> Text? = hidden,
 ) -> Result fails Violation | E {
   @check_invariant(method.name, :invariant_on_entry, sound, show_state)
+  @interruption = none  // The state is sound, so no earlier violation can excuse later damage.
   if method.requires.unmet_part(rule => pre(rule, @state, argument)) is some(unmet) {
     evidence = Evidence { argument: show_argument(argument), state: show_state(@state) }
     fail blame(@parties, @contract.place.method(method.name), :precondition, unmet, evidence)
@@ -79,7 +83,12 @@ pub fn Guarded.call<Invariant: Shown, State, Pre: Shown, Post: Shown, Argument, 
   returned = body(edit @state, argument) catch problem {
     // A method owes the invariant even when it fails. But if a violation stopped it, as when a
     // callback misbehaved, that came first and is the one to report.
-    if problem is not Violation(_) { @check_invariant(method.name, :invariant, sound, show_state) }
+    if problem is Violation(violation) {
+      @interruption = violation
+    } else {
+      @check_invariant(method.name, :invariant, sound, show_state)
+    }
+
     fail problem
   }
 
@@ -106,6 +115,7 @@ fn Guarded.check_invariant<Invariant: Shown, State, E>(
   show: readonly fn(State) -> Text?,
 ) fails Violation | E {
   if @contract.invariant.unmet_part(rule => holds(rule, @state)) is some(unmet) {
+    if @interruption is some(violation) { fail violation }
     evidence = Evidence { state: show(@state) }
     fail blame(@parties, @contract.place.method(method_name), promise, unmet, evidence)
   }

@@ -36,6 +36,7 @@ check '_ = object.state + cursor.seen.count' || { cat tmp/misuse.log; exit 1; }
 refused 'object.state = 0'
 refused 'object.contract.invariant = :always'
 refused 'object.parties.provider = "host"'
+refused 'object.interruption = none'
 refused 'cursor.seen.count = 0'
 refused 'cursor.contract.items = :always'
 refused 'cursor.parties.provider = "host"'

@@ -148,10 +148,10 @@ test "a bad callback is reported ahead of the damage that it interrupted" {
     state.total += weigh.call(parties, item, post: (_, _, weight) => weight > 0, _ => -1)
   }) fails Violation { culprit: "test", condition: "positive", .. }
 
-  // The damage stays, and counts against the supplier. See the open question in NOTES.md.
+  // The damage stays, and still counts against the callback.
   expect checked_pop(edit stack, pop_item) fails Violation {
-    culprit: "stack",
-    promise: :invariant_on_entry,
+    culprit: "test",
+    condition: "positive",
     ..,
   }
 
