@@ -155,10 +155,19 @@ pub data Violation {
 
 Violation is Shown {
   fn text(self) -> Text {
+    claim is_one_plain_line(result)
+
     evidence = @evidence.labeled()
     details = if evidence.is_empty() { "" } else { " ({evidence.join(", ")})" }
     complaint = @promise.complaint(@condition)
     "{@culprit} broke a promise to {@victim} at {@place}: {complaint}{details}"
+  }
+}
+
+// Nothing in the text can end its line or command a terminal.
+spec fn is_one_plain_line(text: [u8]) -> Bool {
+  every code in utf8_chars(text) {
+    code >= 0x20 and not (0x7f <= code <= 0x9f) and code != 0x2028 and code != 0x2029
   }
 }
 
