@@ -29,6 +29,7 @@
 9. If the other party's broken promise interrupts my method, I'm not blamed for the state that it
    left, however many calls follow. The generic case is an exception here too.
 10. If I break my own invariant, I'm blamed, whatever violations the object came through earlier.
+11. A printed violation is one line, whatever text either party supplies.
 
 ## Other rules that a user would notice
 - A failure of a body, a source or an evaluator passes through unchanged, and blames nobody. No
@@ -47,6 +48,8 @@
   `into_state` are unchecked, so that a user can inspect or salvage a broken state.
 - Only the first unmet part of a condition is reported, and no rule is evaluated once the answer is
   known. An empty `all_of` is met, and an empty `any_of` isn't.
+- Only a whole violation is escaped as it prints. A place or a condition that's printed by itself
+  isn't.
 - An item that's rejected is dropped. It counts toward later positions, but isn't remembered.
   One whose evaluator failed is dropped and counted too, but is remembered, since it may be good. A
   source that fails gives no item, and isn't retried.

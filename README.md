@@ -47,6 +47,11 @@ The last of those prints as:
 A `Violation` also has each part of that as a field. It only includes the values involved if you
 pass a `show` function, such as `shown`.
 
+It always prints as one line. A line feed, a carriage return or a tab anywhere in it prints as `\n`,
+`\r` or `\t`. Any other character from U+0000 to U+001F or U+007F to U+009F, and U+2028 and U+2029,
+prints like `\u{1b}`. The rest print as they are, even backslashes. Its fields and its JSON keep the
+exact text, so a program should read those.
+
 Contracts and violations can be compared, and written as JSON. Give your rule type a line such as
 `RootPre is Json`, and write a contract with `json.encode_deep`. Read one with `json.decode_strict`,
 since `json.decode` skips a misspelled `requires`, and so leaves that condition unchecked.
@@ -181,6 +186,8 @@ you a broken state.
 - A new report has the place and the promise that were broken, with an item's position. It names the
   part of the condition that's at fault, and that part really is unmet. It holds no values if no
   `show` function was passed.
+- A printed violation holds no control character, line separator or paragraph separator, whatever is
+  in its fields.
 - A body runs exactly once, on the argument given, unless its precondition fails or its object is
   already broken. Then it never runs, and nor does a method's `remember`.
 - Each `pull` calls its source exactly once. It remembers an accepted item once, and a rejected one
@@ -218,7 +225,8 @@ with one sample type, so a violation inside a bare `E` isn't covered (see Object
 - that an evaluator's failure comes out unchanged, and what happens when both a method and its
   invariant's evaluator fail;
 - the order of a method's checks, and that its `pre` and `post` never see a broken state;
-- `show` functions, how conditions and reports print, JSON and `into_state`;
+- `show` functions, the wording of printed conditions and reports, how each character is escaped,
+  JSON and `into_state`;
 - that the compiler refuses to edit a guarded state or a cursor except by a checked call.
 
 Conditions are evaluated by recursion, so one that's nested many thousands deep can overflow the

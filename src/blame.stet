@@ -160,7 +160,42 @@ Violation is Shown {
     evidence = @evidence.labeled()
     details = if evidence.is_empty() { "" } else { " ({evidence.join(", ")})" }
     complaint = @promise.complaint(@condition)
-    "{@culprit} broke a promise to {@victim} at {@place}: {complaint}{details}"
+    on_one_line("{@culprit} broke a promise to {@victim} at {@place}: {complaint}{details}")
+  }
+}
+
+// Spells out each character that could end a line or command a terminal, so that a party's text
+// can't pass for a report of its own.
+fn on_one_line(text: Str) -> Text {
+  claim is_one_plain_line(result)
+
+  var line = ""
+  for char in text.chars {
+    invariant is_one_plain_line(line)
+
+    if escape_of(char) is some(escape) {
+      proof utf8_chars_join(line, escape)
+      line.add(escape)
+    } else {
+      proof utf8_push(line, Int(char))
+      line.push_char(char)
+    }
+  }
+
+  line
+}
+
+// This can't use `is_unsafe_to_print`, which also takes in the marks that right-to-left text needs.
+fn escape_of(char: Char) -> Text? {
+  claim if result is some(escape) { is_one_plain_line(escape) }
+
+  match char {
+    '\n' => `\n`
+    '\r' => `\r`
+    '\t' => `\t`
+    '\u{0}'..='\u{1f}' | '\u{7f}'..='\u{9f}' | '\u{2028}' | '\u{2029}' =>
+      "\\u\{{Int(char).hex(1)}\}"
+    else => none
   }
 }
 
