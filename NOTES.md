@@ -1,19 +1,11 @@
 # Notes
 
 ## Open questions about the spec
-- **Should a violation outlive a `catch`?** It's an ordinary failure here, so a provider can catch
-  the one that a callback gave it, and carry on, or fail with a report of its own that blames the
-  client. The bad value still gets no further. A host that wants every violation records it in its
-  own callback, before the provider sees it. The alternative is for every checked call to write its
-  violations to a log that the host provides.
-- **Should a sequence go on after its evaluator fails?** It does here. The item is lost, but is
-  remembered so that an honest supplier isn't blamed for the gap. If it was in fact bad, nobody is
-  blamed for it, and later items are judged against it. The alternative is to refuse later pulls.
-- **Should a method that fails owe the invariant at once?** It does here, unless a violation stopped
-  it. But Stet lets no code look inside a generic failure. So if a generic wrapper takes its callback
-  as `fn() fails E`, a violation in that callback counts as an ordinary failure, and a broken
-  invariant is reported in its place. Taking `fn() fails Violation | E` avoids that. The alternative
-  is to pass every failure on, and only find the broken invariant at the next call, if there is one.
+- **Should a sequence excuse its supplier after a violation stops its source?** Only an object does.
+  If a client's bad callback makes a source lose an item, the client is blamed at that pull, and the
+  next pull may blame the supplier for the gap, under a rule such as "consecutive". A sequence has no
+  invariant that would tell when it's sound again, so the alternative is to repeat the violation at
+  every later pull.
 
 ## Rules that must always hold
 1. Whoever supplied the offending value is blamed, and never the other party: the caller for a bad
@@ -25,18 +17,23 @@
 6. Checking a sequence pulls no item that I didn't ask for.
 7. A report names the place, the promise and the part of the condition that were broken.
 8. A violation keeps its whole report on the way out through a function, a method or a sequence,
-   apart from the generic case above.
+   unless it's hidden in a bare `fails E` (see below).
 9. If the other party's broken promise interrupts my method, I'm not blamed for the state that it
-   left, however many calls follow. The generic case is an exception here too.
+   left, however many calls follow. A bare `fails E` is an exception here too.
 10. If I break my own invariant, I'm blamed, whatever violations the object came through earlier.
 11. A printed violation is one line, whatever text either party supplies.
 
 ## Other rules that a user would notice
+- A violation is an ordinary failure, and isn't logged. So a provider can catch the one that a
+  callback gave it, and carry on, or fail with a report of its own that blames the client. The bad
+  value still gets no further.
 - A failure of a body, a source or an evaluator passes through unchanged, and blames nobody. No
   postcondition is checked after a body fails. A panic isn't caught.
-- A method that fails still owes the invariant, and breaking it is reported in place of that failure.
-  But if the failure was itself a violation, that's the one reported. If the invariant's evaluator
-  fails too, its failure comes out in place of the method's.
+- A method that fails still owes the invariant at once, and breaking it is reported in place of that
+  failure. But if the failure was itself a violation, that's the one reported. If the invariant's
+  evaluator fails too, its failure comes out in place of the method's.
+- A violation that's hidden in a bare `fails E` counts as an ordinary failure, since Stet lets no code
+  look inside one. So the invariant that it interrupted blames the supplier, then and at later calls.
 - A method's call checks the invariant, then the precondition, runs `remember` and the body, and
   checks the invariant and then the postcondition. So a broken object refuses every later call.
 - If a violation stopped a method's body, each later call that finds the invariant unmet on entry
@@ -51,7 +48,9 @@
 - Only a whole violation is escaped as it prints. A place or a condition that's printed by itself
   isn't.
 - An item that's rejected is dropped. It counts toward later positions, but isn't remembered.
-  One whose evaluator failed is dropped and counted too, but is remembered, since it may be good. A
-  source that fails gives no item, and isn't retried.
+  A source that fails gives no item, and isn't retried.
+- A sequence goes on after its evaluator fails. That item is dropped and counted too, but is
+  remembered, since it may be good. If it was in fact bad, nobody is blamed for it, and later items
+  are judged against it.
 - `at_end` is checked each time that the source says it has no more, and never if the consumer stops
   early. A pull after the end goes to the source, as it would unchecked.

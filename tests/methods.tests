@@ -146,13 +146,21 @@ fn with_opaque<E>(edit object: Guarded<Text, Bool>, callback: fn() fails E) fail
   )
 }
 
-// No code can look inside an E. See the open question in NOTES.md.
+// No code can look inside an E, so a violation in one counts as an ordinary failure.
 test "a violation only comes ahead of the invariant if the callback's type lists it" {
   var first = open_account(), second = open_account()
   expect with_declared(edit first, bad_approval) fails Violation { culprit: "teller", .. }
   expect with_opaque(edit second, bad_approval) fails Violation {
     culprit: "bank",
     promise: :invariant,
+    ..,
+  }
+
+  // The same goes for later calls.
+  expect with_declared(edit first, bad_approval) fails Violation { culprit: "teller", .. }
+  expect with_opaque(edit second, bad_approval) fails Violation {
+    culprit: "bank",
+    promise: :invariant_on_entry,
     ..,
   }
 }
