@@ -171,8 +171,6 @@ fn on_one_line(text: Str) -> Text {
 
   var line = ""
   for char in text.chars {
-    invariant is_one_plain_line(line)
-
     if escape_of(char) is some(escape) {
       proof utf8_chars_join(line, escape)
       line.add(escape)
