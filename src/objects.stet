@@ -73,7 +73,9 @@ pub fn Guarded.call<Invariant: Shown, State, Pre: Shown, Post: Shown, Argument, 
   show_state: readonly fn(State) -> Text? = hidden,
 ) -> Result fails Violation | E {
   @check_invariant(method.name, :invariant_on_entry, sound, show_state)
-  @interruption = none  // The state is sound, so no earlier violation can excuse later damage.
+
+  // The state is sound, so no earlier violation can excuse later damage. Testing first is faster.
+  if @interruption is not none { @interruption = none }
   if method.requires.unmet_part(rule => pre(rule, @state, argument)) is some(unmet) {
     evidence = Evidence { argument: show_argument(argument), state: show_state(@state) }
     fail blame(@parties, @contract.place.method(method.name), :precondition, unmet, evidence)
