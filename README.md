@@ -224,6 +224,7 @@ with one sample type, so a violation inside a bare `E` isn't covered (see Object
 - other types, and other ways to remember;
 - that an evaluator's failure comes out unchanged, and what happens when both a method and its
   invariant's evaluator fail;
+- that an object never repeats a violation that came from an evaluator, and not from a body;
 - the order of a method's checks, and that its `pre` and `post` never see a broken state;
 - `show` functions, the wording of printed conditions and reports, how each character is escaped,
   JSON and `into_state`;
