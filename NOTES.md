@@ -1,11 +1,12 @@
 # Notes
 
 ## Open questions about the spec
-- **Should a sequence excuse its supplier after a violation stops its source?** Only an object does.
-  If a client's bad callback makes a source lose an item, the client is blamed at that pull, and the
-  next pull may blame the supplier for the gap, under a rule such as "consecutive". A sequence has no
-  invariant that would tell when it's sound again, so the alternative is to repeat the violation at
-  every later pull.
+- **Is a call "under way" before its body starts?** The provider can be shut out while a call's
+  precondition or invariant is being evaluated, by another task or by a check in the evaluator. Rule
+  14 is taken to win, so that call is refused, though its evaluators have run.
+- **Should repeats count toward the limit?** They add nothing to the record, so they don't. A provider
+  that misuses one callback in its source can then give any number of bad items for that one
+  violation, until an item is accepted. None of them is handed on.
 
 ## Rules that must always hold
 1. Whoever supplied the offending value is blamed, and never the other party: the caller for a bad
@@ -17,18 +18,26 @@
 6. Checking a sequence pulls no item that I didn't ask for.
 7. A report names the place, the promise and the part of the condition that were broken.
 8. A violation keeps its whole report on the way out through a function, a method or a sequence,
-   unless it's hidden in a bare `fails E` (see below).
+   unless it's hidden in a bare `fails E` (see below), or a monitor can't confirm it.
 9. If the other party's broken promise interrupts my method, I'm not blamed for the state that it
-   left, however many calls follow. A bare `fails E` is an exception here too.
+   left, however many calls follow. Rule 8's exceptions apply here too.
 10. If I break my own invariant, I'm blamed, whatever violations the object came through earlier.
-11. A printed violation is one line, whatever text either party supplies.
+11. A printed violation, unconfirmed report or refusal is one line, whatever text either party
+    supplies.
+12. Each offense that my monitor finds is recorded exactly once, whoever catches it, and nothing else
+    is recorded.
+13. Every violation that a monitored check fails with is one that my monitor itself found. One that's
+    hidden in a bare `fails E` is an ordinary failure, and isn't covered.
+14. No monitored call or pull starts a shut-out provider's code, and the client's violations never
+    count toward the limit.
 
 ## Other rules that a user would notice
-- A violation is an ordinary failure, and isn't logged. So a provider can catch the one that a
-  callback gave it, and carry on, or fail with a report of its own that blames the client. The bad
-  value still gets no further.
-- A failure of a body, a source or an evaluator passes through unchanged, and blames nobody. No
-  postcondition is checked after a body fails. A panic isn't caught.
+- A violation is an ordinary failure, and only a monitor records it. So a provider can catch the one
+  that a callback gave it, and carry on. With no monitor, it can also fail with a report of its own
+  that blames the client. The bad value still gets no further.
+- A failure of a body, a source or an evaluator passes through unchanged, and blames nobody, unless
+  it's a violation that a monitor can't confirm. No postcondition is checked after a body fails. A
+  panic isn't caught.
 - A method that fails still owes the invariant at once, and breaking it is reported in place of that
   failure. But if the failure was itself a violation, that's the one reported. If the invariant's
   evaluator fails too, its failure comes out in place of the method's.
@@ -54,3 +63,17 @@
   are judged against it.
 - `at_end` is checked each time that the source says it has no more, and never if the consumer stops
   early. A pull after the end goes to the source, as it would unchecked.
+- After a violation stops a source, each pull that would blame the supplier for an item or the end
+  repeats the latest such violation instead, until an item is accepted. An end that's accepted, or an
+  item whose evaluator fails, doesn't stop that.
+- A monitor confirms a violation only if one of its checks failed with an equal one, or repeated it,
+  while that body, source or evaluator ran. The check may have been another task's. Each rule's
+  evaluation is a run of its own.
+- An unconfirmed report and a refusal are ordinary failures, so neither excuses a broken invariant or
+  a gap in a sequence, even the client's.
+- An invariant that's unmet on entry is recorded only if no violation has been reported for that
+  damage since the invariant was last met. An evaluator's own violation isn't a report of the damage.
+  A copy of an object or a cursor has the same monitor, and from then on a past of its own.
+- The provider is shut out while its violations since the start, or its last readmission, number at
+  least the limit. So a limit of 0 shuts it out for good, and readmitting a provider that isn't shut
+  out still restarts its count.
