@@ -108,6 +108,7 @@ pub fn start_sequence(
 ) -> Cursor<Int, Int, Int?> {
   claim result.contract == contract and result.parties == parties
   claim result.seen.count == 0 and result.seen.memory == memory
+  claim result.interruption is none
 
   contract.start(parties, memory)
 }
@@ -122,6 +123,7 @@ pub fn pull_item(
 ) -> Int? {
   spec contract = old cursor.contract
   spec count = old cursor.seen.count
+  spec was_interrupted = old cursor.interruption is not none
 
   claim pulls == old pulls + 1
   claim succeeds
@@ -132,8 +134,15 @@ pub fn pull_item(
     }
 
   claim if succeeds { result == answer }
-  claim if fails violation { blames_supplier(violation, cursor.parties, contract.place) }
   claim if fails violation {
+    if was_interrupted {
+      violation == old cursor.interruption
+    } else {
+      blames_supplier(violation, cursor.parties, contract.place)
+    }
+  }
+
+  claim if not was_interrupted and fails violation {
     if answer is none {
       reports(violation, contract.place, :end(count), contract.at_end, end_truths)
     } else {
@@ -145,6 +154,9 @@ pub fn pull_item(
   claim cursor.seen.count == count + if answer is none { 0 } else { 1 }
   claim cursor.seen.memory
     == if succeeds and answer is not none { answer } else { old cursor.seen.memory }
+
+  claim cursor.interruption
+    == if succeeds and answer is not none { none } else { old cursor.interruption }
 
   // Remembering twice would go unseen with `keep_last`, but not with a running total.
   claim keep_last.calls.size == if succeeds and answer is not none { 1 } else { 0 }

@@ -63,7 +63,12 @@ pub fn pull_failing_source(
 ) -> Failure? {
   claim result == failure
   claim pulls == old pulls + 1
-  claim identical(cursor, old cursor)
+  claim cursor.contract == old cursor.contract and cursor.parties == old cursor.parties
+  claim cursor.seen == old cursor.seen
+  claim match failure {
+    :violation(violation) => cursor.interruption == violation
+    :trouble(_) => cursor.interruption == old cursor.interruption
+  }
 
   failure_of(() => {
     _ = cursor.pull(

@@ -19,6 +19,8 @@ pub type Cursor<ItemRule, EndRule, Memory = ()> {
   pub readonly contract: Sequence<ItemRule, EndRule>,
   pub readonly parties: Parties,
   pub readonly seen: Seen<Memory>,
+  // The latest violation that stopped the source, until an item is accepted.
+  pub readonly interruption: Violation? = none,
 }
 
 // Begins a pass, and pulls nothing. `memory` is what's remembered before the first item.
@@ -39,6 +41,9 @@ pub fn keep_last<Item: Copy + Owned>(edit memory: Item?, item: Item) { memory = 
 //
 // If `items` fails, the item is dropped too, but `remember` is still given it. So to keep a
 // malformed item from `remember`, have `items` return false.
+//
+// A violation that stops the source may cost it an item. So until one is accepted, a pull that
+// would blame the supplier fails with that violation instead.
 pub fn Cursor.pull<ItemRule: Shown, EndRule: Shown, Memory, Item, E>(
   edit self,
   items: readonly fn(ItemRule, Item, Seen<Memory>) -> Bool fails Violation | E = no_rules_of_two,
@@ -48,8 +53,14 @@ pub fn Cursor.pull<ItemRule: Shown, EndRule: Shown, Memory, Item, E>(
   show: readonly fn(Item) -> Text? = hidden,
 ) -> Item? fails Violation | E {
   index = @seen.count
-  item = source() else {
+  answer = source() catch problem {
+    if problem is Violation(violation) { @interruption = violation }
+    fail problem
+  }
+
+  item = take answer else {
     if @contract.at_end.unmet_part(rule => at_end(rule, @seen)) is some(unmet) {
+      if @interruption is some(violation) { fail violation }
       fail blame(@parties, @contract.place, :end(index), unmet, Evidence {})
     }
 
@@ -67,9 +78,11 @@ pub fn Cursor.pull<ItemRule: Shown, EndRule: Shown, Memory, Item, E>(
 
   @seen.count += 1
   if unmet is some(part) {
+    if @interruption is some(violation) { fail violation }
     fail blame(@parties, @contract.place, :item(index), part, Evidence { value: show(item) })
   }
 
+  if @interruption is not none { @interruption = none }  // Testing first is faster.
   remember(edit @seen.memory, item)
   item
 }

@@ -38,6 +38,7 @@ refused 'object.contract.invariant = :always'
 refused 'object.parties.provider = "host"'
 refused 'object.interruption = none'
 refused 'cursor.seen.count = 0'
+refused 'cursor.interruption = none'
 refused 'cursor.contract.items = :always'
 refused 'cursor.parties.provider = "host"'
 refused '_ = words.source.next()'
