@@ -9,6 +9,7 @@ pub type CheckedIterator<ItemRule, EndRule, Memory, Source: Iterator> {
   at_end: fn(EndRule, Seen<Memory>) -> Bool,
   remember: fn(edit Memory, Source.Item),
   show: fn(Source.Item) -> Text?,
+  is_failure_from_source: Bool = false,
 }
 
 // Wraps `source`, and pulls nothing yet. The evaluators are those of `pull`, but as they're kept,
@@ -27,6 +28,31 @@ pub fn Cursor.over<ItemRule, EndRule, Memory, Source: Iterator>(
 
 pub CheckedIterator<ItemRule: Shown, EndRule: Shown, Memory, Source: Iterator> is Iterator {
   fn next(edit self) -> Source.Item? fails Violation | Source.Failure {
-    @cursor.pull(@items, @at_end, @remember, () => @source.next(), @show)
+    @cursor.pull(@items, @at_end, @remember, () => {
+      @is_failure_from_source = true
+      answer = @source.next()
+      @is_failure_from_source = false
+      answer
+    }, @show)
   }
 }
+
+// Pulls one item. Leave `advance` out.
+//
+// To the trait's `next` above, the source's failures are a bare `E`, so its cursor can't tell when
+// a violation stopped the source. But a default is filled in at the call, where their types are
+// known, so this can.
+pub fn CheckedIterator.next<ItemRule, EndRule, Memory, Source: Iterator, E>(
+  edit self,
+  advance: fn(
+    edit CheckedIterator<ItemRule, EndRule, Memory, Source>,
+  ) -> Source.Item? fails Violation | E = next_of,
+) -> Source.Item? fails Violation | E {
+  advance(edit self) catch problem {
+    is_from_source = replace(edit @is_failure_from_source, false)
+    if is_from_source and problem is Violation(violation) { @cursor.interruption = violation }
+    fail problem
+  }
+}
+
+pub fn next_of<T: Iterator>(edit iterator: T) -> T.Item? fails T.Failure { iterator.next() }

@@ -102,3 +102,19 @@ test "it outlasts other failures, and an item that couldn't be checked is still 
 test "a source's own failure excuses no gap" {
   expect outcomes([:id(1), :busy, :id(3)]) == ["1", "busy", gap_at(1)]
 }
+
+type Scripted { pulls: List<Pull>, at: Size = 0 }
+
+Scripted is Iterator {
+  fn next(edit self) -> Int? fails Violation | Busy {
+    @at += 1
+    @pulls[@at - 1].answer()
+  }
+}
+
+test "a checked iterator repeats it too" {
+  source = Scripted { pulls: [:id(1), :bad_answer, :id(3), :id(4), :id(2), :busy, :id(9), :id(9)] }
+  var checked = ids.start(parties, no_id).over(source, follows, is_paired, keep_last)
+  expect source.pulls.map(_ => outcome_of(() => checked.next()))
+    == ["1", not_found, not_found, not_found, "2", "busy", gap_at(4), gap_at(5)]
+}
