@@ -6,8 +6,10 @@
 pub module
 
 part src/conditions, src/blame, src/values, src/functions, src/sequences, src/iterators, src/objects
+part src/watchers, src/monitors, src/ledgers
 
 import json { Json }
+import tasks
 
 // Contracts, their parties and reports can be saved or sent.
 pub Parties is Json

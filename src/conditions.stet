@@ -27,7 +27,7 @@ pub fn rules<Rule: Copy>(required: [Rule]) -> Condition<Rule> {
 // `opposite` is at fault, so those are returned whole.
 pub fn Condition.unmet_part<Rule, E>(
   self,
-  holds: readonly fn(Rule) -> Bool fails E,
+  holds: readonly fn(Rule) -> Bool fails E allowing Monitoring,
 ) -> read Condition<Rule>? fails E {
   from self
 

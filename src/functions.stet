@@ -30,16 +30,44 @@ pub fn Function.call<Pre: Shown, Post: Shown, Argument, Result, E>(
   show_argument: readonly fn(Argument) -> Text? = hidden,
   show_result: readonly fn(Result) -> Text? = hidden,
 ) -> Result fails Violation | E {
-  if @requires.unmet_part(rule => pre(rule, argument)) is some(unmet) {
-    fail blame(parties, @place, :precondition, unmet, Evidence {
-      argument: show_argument(argument),
-    })
+  check = Check { watcher: Unmonitored {}, parties, place: @place }
+  check.call(self, argument, pre, post, body, show_argument, show_result)
+}
+
+// `Function.call`, under this monitor.
+pub fn Monitor.call<Pre: Shown, Post: Shown, Argument, Result, E>(
+  self,
+  contract: Function<Pre, Post>,
+  argument: Argument,
+  pre: readonly fn(Pre, Argument) -> Bool fails Violation | E allowing Monitoring = no_rules,
+  post: readonly fn(Post, Argument, Result) -> Bool fails Violation | E allowing Monitoring =
+    no_rules_of_two,
+  body: fn(Argument) -> Result fails Violation | E,
+  show_argument: readonly fn(Argument) -> Text? = hidden,
+  show_result: readonly fn(Result) -> Text? = hidden,
+) -> Result fails Violation | E uses Monitors {
+  check = Check { watcher: self, parties: @parties, place: contract.place }
+  check.call(contract, argument, pre, post, body, show_argument, show_result)
+}
+
+fn Check.call<W: Watcher, Pre: Shown, Post: Shown, Argument, Result, E>(
+  self,
+  contract: Function<Pre, Post>,
+  argument: Argument,
+  pre: readonly fn(Pre, Argument) -> Bool fails Violation | E allowing Monitoring,
+  post: readonly fn(Post, Argument, Result) -> Bool fails Violation | E allowing Monitoring,
+  body: fn(Argument) -> Result fails Violation | E,
+  show_argument: readonly fn(Argument) -> Text?,
+  show_result: readonly fn(Result) -> Text?,
+) -> Result fails Violation | E {
+  if contract.requires.unmet_part(rule => pre(rule, argument)) is some(unmet) {
+    fail @accuse(:precondition, unmet, Evidence { argument: show_argument(argument) })
   }
 
   returned = body(argument)
-  if @ensures.unmet_part(rule => post(rule, argument, returned)) is some(unmet) {
+  if contract.ensures.unmet_part(rule => post(rule, argument, returned)) is some(unmet) {
     evidence = Evidence { argument: show_argument(argument), result: show_result(returned) }
-    fail blame(parties, @place, :postcondition, unmet, evidence)
+    fail @accuse(:postcondition, unmet, evidence)
   }
 
   returned

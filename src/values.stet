@@ -11,8 +11,33 @@ pub fn Value.check<Rule: Shown, T, E>(
   holds: readonly fn(Rule, T) -> Bool fails Violation | E,
   show: readonly fn(T) -> Text? = hidden,
 ) -> T fails Violation | E {
-  if @meets.unmet_part(rule => holds(rule, value)) is some(unmet) {
-    fail blame(parties, @place, :value, unmet, Evidence { value: show(value) })
+  Check { watcher: Unmonitored {}, parties, place: @place }.value(self, value, holds, show)
+}
+
+// `Value.check`, under this monitor.
+pub fn Monitor.check<Rule: Shown, T, E>(
+  self,
+  contract: Value<Rule>,
+  take value: T,
+  holds: readonly fn(Rule, T) -> Bool fails Violation | E allowing Monitoring,
+  show: readonly fn(T) -> Text? = hidden,
+) -> T fails Violation | E uses Monitors {
+  Check { watcher: self, parties: @parties, place: contract.place }.value(
+    contract, value, holds, show,
+  )
+}
+
+fn Check.value<W: Watcher, Rule: Shown, T, E>(
+  self,
+  contract: Value<Rule>,
+  take value: T,
+  holds: readonly fn(Rule, T) -> Bool fails Violation | E allowing Monitoring,
+  show: readonly fn(T) -> Text?,
+) -> T fails Violation | E {
+  from value
+
+  if contract.meets.unmet_part(rule => holds(rule, value)) is some(unmet) {
+    fail @accuse(:value, unmet, Evidence { value: show(value) })
   }
 
   value

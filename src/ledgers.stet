@@ -1,0 +1,46 @@
+part of contracts
+
+// Where monitors keep what they know. Provide it around all of their uses, by
+// `with Monitors = Ledgers() { … }`.
+//
+// It's a port because a plugin may be handed several callbacks, or run them in tasks, and those
+// couldn't all edit one variable.
+pub locked port Monitors = Ledgers
+
+// A ledger for each monitor. Only a Monitor has the key to one.
+pub port type Ledgers { internal by_key: Map<tasks.Notify, Ledger> = Map() }
+
+pub fn Ledgers.new() -> Ledgers { Ledgers {} }
+
+internal data Ledger { violations: List<Violation> = [], tally: Tally }
+
+// A ledger's numbers, which are cheap to read however long its record is.
+internal data Tally { provider_total: Size = 0, client_total: Size = 0 }
+
+internal fn Ledger.record(edit self, violation: Violation) {
+  @violations.push(violation)
+  match violation.role {
+    :provider => @tally.provider_total += 1
+    :client => @tally.client_total += 1
+  }
+}
+
+// The operations fail with this and leave the panic to their caller, since one under the lock would
+// end the whole process.
+internal data UnknownMonitor {}
+
+internal fn Ledgers.open(edit self, key: tasks.Notify) { @by_key[key] = Ledger { tally: Tally {} } }
+
+internal fn Ledgers.violations(self, key: tasks.Notify) -> List<Violation> fails UnknownMonitor {
+  @by_key.get(key)?.violations else fail UnknownMonitor {}
+}
+
+internal fn Ledgers.tally(self, key: tasks.Notify) -> Tally fails UnknownMonitor {
+  @by_key.get(key)?.tally else fail UnknownMonitor {}
+}
+
+internal fn Ledgers.record(edit self, key: tasks.Notify, violation: Violation)
+    fails UnknownMonitor {
+  edit ledger = @by_key.get(key) else fail UnknownMonitor {}
+  ledger.record(violation)
+}

@@ -1,0 +1,44 @@
+part of contracts
+
+// Watches the checks between one pair of parties. It's a handle, so each copy is the same monitor.
+// Whoever has one can add to its record, so don't give it to a party that you don't trust.
+pub type Monitor { pub readonly parties: Parties, internal key: tasks.Notify }
+
+Monitor is Equal
+
+pub fn Monitor.new(parties: Parties) -> Monitor uses Monitors, tasks {
+  // With a counter for a key, a plugin could get the same one from Ledgers of its own.
+  key = tasks.Notify.new()
+  Monitors.open(key)
+  Monitor { parties, key }
+}
+
+// A copy of the record, which has each violation that was found, in order.
+pub fn Monitor.violations(self) -> List<Violation> uses Monitors {
+  Monitors.violations(@key) catch _ { out_of_scope() }
+}
+
+// How many of the violations in the record blame this role.
+pub fn Monitor.total(self, role: Role) -> Size uses Monitors {
+  match role {
+    :provider => @tally().provider_total
+    :client => @tally().client_total
+  }
+}
+
+fn Monitor.tally(self) -> Tally {
+  Monitors.tally(@key) catch _ { out_of_scope() }
+}
+
+// Lets an evaluator make monitored checks of its own, though it's `readonly`.
+pub type Monitoring {}
+
+fn out_of_scope() -> never {
+  panic("a monitor was used outside the `with Monitors` that it was made in")
+}
+
+pub Monitor is Watcher {
+  fn record(self, violation: Violation) as Monitoring uses Monitors {
+    Monitors.record(@key, violation) catch _ { out_of_scope() }
+  }
+}
