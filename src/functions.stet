@@ -39,13 +39,17 @@ pub fn Monitor.call<Pre: Shown, Post: Shown, Argument, Result, E>(
   self,
   contract: Function<Pre, Post>,
   argument: Argument,
-  pre: readonly fn(Pre, Argument) -> Bool fails Violation | E allowing Monitoring = no_rules,
-  post: readonly fn(Post, Argument, Result) -> Bool fails Violation | E allowing Monitoring =
-    no_rules_of_two,
-  body: fn(Argument) -> Result fails Violation | E,
+  pre: readonly fn(Pre, Argument) -> Bool fails Violation | Unconfirmed | E allowing Monitoring =
+    no_rules,
+  post: readonly fn(
+    Post,
+    Argument,
+    Result,
+  ) -> Bool fails Violation | Unconfirmed | E allowing Monitoring = no_rules_of_two,
+  body: fn(Argument) -> Result fails Violation | Unconfirmed | E,
   show_argument: readonly fn(Argument) -> Text? = hidden,
   show_result: readonly fn(Result) -> Text? = hidden,
-) -> Result fails Violation | E uses Monitors {
+) -> Result fails Violation | Unconfirmed | E uses Monitors {
   check = Check { watcher: self, parties: @parties, place: contract.place }
   check.call(contract, argument, pre, post, body, show_argument, show_result)
 }
@@ -54,18 +58,22 @@ fn Check.call<W: Watcher, Pre: Shown, Post: Shown, Argument, Result, E>(
   self,
   contract: Function<Pre, Post>,
   argument: Argument,
-  pre: readonly fn(Pre, Argument) -> Bool fails Violation | E allowing Monitoring,
-  post: readonly fn(Post, Argument, Result) -> Bool fails Violation | E allowing Monitoring,
-  body: fn(Argument) -> Result fails Violation | E,
+  pre: readonly fn(Pre, Argument) -> Bool fails Violation | W.Failure | E allowing Monitoring,
+  post: readonly fn(
+    Post,
+    Argument,
+    Result,
+  ) -> Bool fails Violation | W.Failure | E allowing Monitoring,
+  body: fn(Argument) -> Result fails Violation | W.Failure | E,
   show_argument: readonly fn(Argument) -> Text?,
   show_result: readonly fn(Result) -> Text?,
-) -> Result fails Violation | E {
-  if contract.requires.unmet_part(rule => pre(rule, argument)) is some(unmet) {
+) -> Result fails Violation | W.Failure | E {
+  if @unmet_part(contract.requires, rule => pre(rule, argument)) is some(unmet) {
     fail @accuse(:precondition, unmet, Evidence { argument: show_argument(argument) })
   }
 
-  returned = body(argument)
-  if contract.ensures.unmet_part(rule => post(rule, argument, returned)) is some(unmet) {
+  returned = @run(() => body(argument))
+  if @unmet_part(contract.ensures, rule => post(rule, argument, returned)) is some(unmet) {
     evidence = Evidence { argument: show_argument(argument), result: show_result(returned) }
     fail @accuse(:postcondition, unmet, evidence)
   }

@@ -12,17 +12,32 @@ pub port type Ledgers { internal by_key: Map<tasks.Notify, Ledger> = Map() }
 
 pub fn Ledgers.new() -> Ledgers { Ledgers {} }
 
-internal data Ledger { violations: List<Violation> = [], tally: Tally }
+internal data Ledger {
+  violations: List<Violation> = [],
+  // When a check last failed with each violation, by the tally's clock.
+  last_failed: Map<Violation, Int> = Map(),
+  tally: Tally,
+}
 
 // A ledger's numbers, which are cheap to read however long its record is.
-internal data Tally { provider_total: Size = 0, client_total: Size = 0 }
+internal data Tally {
+  provider_total: Size = 0,
+  client_total: Size = 0,
+  clock: Int = 0,  // Ticks each time that a check finds or repeats a violation.
+}
 
 internal fn Ledger.record(edit self, violation: Violation) {
+  @note_failure(violation)
   @violations.push(violation)
   match violation.role {
     :provider => @tally.provider_total += 1
     :client => @tally.client_total += 1
   }
+}
+
+internal fn Ledger.note_failure(edit self, violation: Violation) {
+  @tally.clock += 1
+  @last_failed[violation] = @tally.clock
 }
 
 // The operations fail with this and leave the panic to their caller, since one under the lock would
@@ -43,4 +58,14 @@ internal fn Ledgers.record(edit self, key: tasks.Notify, violation: Violation)
     fails UnknownMonitor {
   edit ledger = @by_key.get(key) else fail UnknownMonitor {}
   ledger.record(violation)
+}
+
+internal fn Ledgers.has_failed_with(
+  self,
+  key: tasks.Notify,
+  violation: Violation,
+  since: Int,
+) -> Bool fails UnknownMonitor {
+  ledger = @by_key.get(key) else fail UnknownMonitor {}
+  ledger.last_failed.get(violation) is some(time) and time > since
 }

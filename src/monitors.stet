@@ -30,6 +30,18 @@ fn Monitor.tally(self) -> Tally {
   Monitors.tally(@key) catch _ { out_of_scope() }
 }
 
+// A violation came out of the code that the check at `place` ran, but none of its monitor's checks
+// failed with it meanwhile. This blames nobody.
+pub type Unconfirmed { pub readonly place: Place, pub readonly report: Violation }
+
+pub Unconfirmed is Shown {
+  fn text(self) -> Text {
+    claim is_one_plain_line(result)
+
+    on_one_line("unconfirmed report at {@place}: {@report}")
+  }
+}
+
 // Lets an evaluator make monitored checks of its own, though it's `readonly`.
 pub type Monitoring {}
 
@@ -40,5 +52,12 @@ fn out_of_scope() -> never {
 pub Monitor is Watcher {
   fn record(self, violation: Violation) as Monitoring uses Monitors {
     Monitors.record(@key, violation) catch _ { out_of_scope() }
+  }
+
+  fn now(self) -> Int uses Monitors { @tally().clock }
+
+  fn confirm(self, report: Violation, since: Int, place: Place) fails Unconfirmed uses Monitors {
+    is_confirmed = Monitors.has_failed_with(@key, report, since) catch _ { out_of_scope() }
+    if not is_confirmed { fail Unconfirmed { place, report } }
   }
 }

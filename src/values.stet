@@ -19,9 +19,9 @@ pub fn Monitor.check<Rule: Shown, T, E>(
   self,
   contract: Value<Rule>,
   take value: T,
-  holds: readonly fn(Rule, T) -> Bool fails Violation | E allowing Monitoring,
+  holds: readonly fn(Rule, T) -> Bool fails Violation | Unconfirmed | E allowing Monitoring,
   show: readonly fn(T) -> Text? = hidden,
-) -> T fails Violation | E uses Monitors {
+) -> T fails Violation | Unconfirmed | E uses Monitors {
   Check { watcher: self, parties: @parties, place: contract.place }.value(
     contract, value, holds, show,
   )
@@ -31,12 +31,12 @@ fn Check.value<W: Watcher, Rule: Shown, T, E>(
   self,
   contract: Value<Rule>,
   take value: T,
-  holds: readonly fn(Rule, T) -> Bool fails Violation | E allowing Monitoring,
+  holds: readonly fn(Rule, T) -> Bool fails Violation | W.Failure | E allowing Monitoring,
   show: readonly fn(T) -> Text?,
-) -> T fails Violation | E {
+) -> T fails Violation | W.Failure | E {
   from value
 
-  if contract.meets.unmet_part(rule => holds(rule, value)) is some(unmet) {
+  if @unmet_part(contract.meets, rule => holds(rule, value)) is some(unmet) {
     fail @accuse(:value, unmet, Evidence { value: show(value) })
   }
 

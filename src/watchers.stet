@@ -3,8 +3,15 @@ part of contracts
 // What a check needs of its monitor. Each check is written once, for either kind of watcher, and
 // one that's unmonitored needs no port.
 trait Watcher: Copy + Owned {
+  type Failure
+
   // A check is about to fail with this violation, which is a new offense.
   record(self, violation: Violation)
+
+  now(self) -> Int
+
+  // Fails if the check at `place` mustn't pass on this report, from code that began at `since`.
+  confirm(self, report: Violation, since: Int, place: Place) fails Self.Failure
 }
 
 // Stands in for the monitor of a check that has none.
@@ -14,6 +21,8 @@ Unmonitored is Equal
 
 pub Unmonitored is Watcher {
   fn record(self, _violation: Violation) {}
+  fn now(self) -> Int { 0 }
+  fn confirm(self, _report: Violation, _since: Int, _place: Place) fails nothing {}
 }
 
 // One checked call that's under way.
@@ -24,4 +33,26 @@ fn Check.accuse(self, promise: Promise, unmet: any Shown, take evidence: Evidenc
   violation = blame(@parties, @place, promise, unmet, evidence)
   @watcher.record(violation)
   violation
+}
+
+// Runs a body, a source or an evaluator, and has any violation that comes out of it confirmed.
+fn Check.run<W: Watcher, T, E>(self, code: fn() -> T fails Violation | W.Failure | E) -> T
+    fails Violation | W.Failure | E {
+  from code
+
+  since = @watcher.now()
+  code() catch problem {
+    if problem is Violation(report) { @watcher.confirm(report, since, @place) }
+    fail problem
+  }
+}
+
+fn Check.unmet_part<W: Watcher, Rule, E>(
+  self,
+  condition: Condition<Rule>,
+  holds: readonly fn(Rule) -> Bool fails Violation | W.Failure | E allowing Monitoring,
+) -> read Condition<Rule>? fails Violation | W.Failure | E {
+  from condition
+
+  condition.unmet_part(rule => @run(() => holds(rule)))
 }

@@ -12,11 +12,11 @@ test "each offense is recorded once, whether it's caught or passed outward" {
   monitor = Monitor(parties)
   other = Monitor(parties)
   expect call(monitor, render, 1, () => {
-    for _ in 0..2 { expect misuse_read(monitor) fails not_allowed }
+    for _ in 0..2 { expect misuse_read(monitor) fails Violation(not_allowed) }
     call(other, render, 1, () => read_well(other))
   }) == 5
 
-  expect call(monitor, render, 1, () => read_bad_answer(monitor)) fails not_found
+  expect call(monitor, render, 1, () => read_bad_answer(monitor)) fails Violation(not_found)
   expect monitor.violations() == [not_allowed, not_allowed, not_found]
   expect totals(monitor) == (2, 1)
   expect other.violations().is_empty() and totals(other) == (0, 0)

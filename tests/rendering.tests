@@ -1,5 +1,5 @@
 // The interface that the tests of monitors share. A plugin's `render` is handed the host's `read`.
-import contracts { Function, Monitor, Parties, Place, Violation }
+import contracts { Function, Monitor, Parties, Place, Unconfirmed, Violation }
 
 pub const parties = Parties { provider: "plugin", client: "host" }
 
@@ -44,8 +44,8 @@ pub fn call<E>(
   monitor: Monitor,
   contract: Function<Text, Text>,
   argument: Int,
-  body: fn() -> Int fails Violation | E,
-) -> Int fails Violation | E {
+  body: fn() -> Int fails Violation | Unconfirmed | E,
+) -> Int fails Violation | Unconfirmed | E {
   monitor.call(contract, argument, (_, n) => n > 0, (_, _, n) => n > 0, _ => body())
 }
 
@@ -55,3 +55,17 @@ pub fn read_bad_answer(monitor: Monitor) -> Int { call(monitor, reader, 1, () =>
 
 // The provider's and then the client's.
 pub fn totals(monitor: Monitor) -> (Int, Int) { (monitor.total(:provider), monitor.total(:client)) }
+
+// A failure of the user's own.
+pub data Busy {}
+
+pub fn raise(violation: Violation) -> Int { fail violation }
+
+// What `work` returns or fails with, as it prints.
+pub fn outcome(work: fn() -> Int? fails Violation | Unconfirmed | Busy) -> Text {
+  answer = work() catch problem {
+    return if problem is Busy(_) { "busy" } else { "{problem}" }
+  }
+
+  answer.map(number => "{number}") else "end"
+}
