@@ -12,10 +12,16 @@ pub type CheckedIterator<ItemRule, EndRule, Memory, Source: Iterator> {
   is_failure_from_source: Bool = false,
 }
 
+// A checked iterator can't be monitored. In a `for` loop its source's failures are a bare `E`, so a
+// made-up violation would get past.
+trait NotAMonitor {}
+
+pub Unmonitored is NotAMonitor
+
 // Wraps `source`, and pulls nothing yet. The evaluators are those of `pull`, but as they're kept,
 // they have to be named functions, and can't be left out. Pass `no_rules` or `keep_nothing`
 // instead.
-pub fn Cursor.over<ItemRule, EndRule, Memory, Source: Iterator>(
+pub fn Cursor.over<ItemRule, EndRule, Memory, W: Watcher + NotAMonitor, Source: Iterator>(
   take self,
   take source: Source,
   take items: fn(ItemRule, Source.Item, Seen<Memory>) -> Bool,
@@ -23,7 +29,9 @@ pub fn Cursor.over<ItemRule, EndRule, Memory, Source: Iterator>(
   take remember: fn(edit Memory, Source.Item),
   take show: fn(Source.Item) -> Text? = hidden,
 ) -> CheckedIterator<ItemRule, EndRule, Memory, Source> {
-  CheckedIterator { source, cursor: self, items, at_end, remember, show }
+  Cursor { contract, parties, seen, interruption, .. } = take self
+  cursor = Cursor { contract, parties, seen, interruption, watcher: Unmonitored {} }
+  CheckedIterator { source, cursor, items, at_end, remember, show }
 }
 
 pub CheckedIterator<ItemRule: Shown, EndRule: Shown, Memory, Source: Iterator> is Iterator {

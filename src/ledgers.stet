@@ -60,6 +60,12 @@ internal fn Ledgers.record(edit self, key: tasks.Notify, violation: Violation)
   ledger.record(violation)
 }
 
+internal fn Ledgers.note_failure(edit self, key: tasks.Notify, violation: Violation)
+    fails UnknownMonitor {
+  edit ledger = @by_key.get(key) else fail UnknownMonitor {}
+  ledger.note_failure(violation)
+}
+
 internal fn Ledgers.has_failed_with(
   self,
   key: tasks.Notify,

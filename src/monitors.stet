@@ -54,6 +54,10 @@ pub Monitor is Watcher {
     Monitors.record(@key, violation) catch _ { out_of_scope() }
   }
 
+  fn note_repeat(self, violation: Violation) as Monitoring uses Monitors {
+    Monitors.note_failure(@key, violation) catch _ { out_of_scope() }
+  }
+
   fn now(self) -> Int uses Monitors { @tally().clock }
 
   fn confirm(self, report: Violation, since: Int, place: Place) fails Unconfirmed uses Monitors {

@@ -15,13 +15,16 @@ pub data Seen<Memory = ()> {
 }
 
 // The progress of one pass through a sequence.
-pub type Cursor<ItemRule, EndRule, Memory = ()> {
+pub type Cursor<ItemRule, EndRule, Memory = (), W: Watcher = Unmonitored> {
   pub readonly contract: Sequence<ItemRule, EndRule>,
   pub readonly parties: Parties,
   pub readonly seen: Seen<Memory>,
   // The latest violation that stopped the source, until an item is accepted.
   pub readonly interruption: Violation? = none,
+  internal watcher: W,
 }
+
+Cursor is Equal
 
 // Begins a pass, and pulls nothing. `memory` is what's remembered before the first item.
 pub fn Sequence.start<ItemRule: Copy, EndRule: Copy, Memory>(
@@ -29,7 +32,16 @@ pub fn Sequence.start<ItemRule: Copy, EndRule: Copy, Memory>(
   parties: Parties,
   take memory: Memory = (),
 ) -> Cursor<ItemRule, EndRule, Memory> {
-  Cursor { contract: self, parties, seen: Seen { count: 0, memory } }
+  Cursor { contract: self, parties, seen: Seen { count: 0, memory }, watcher: Unmonitored {} }
+}
+
+// `Sequence.start`, for a cursor whose every pull is under this monitor.
+pub fn Monitor.start<ItemRule: Copy, EndRule: Copy, Memory>(
+  self,
+  contract: Sequence<ItemRule, EndRule>,
+  take memory: Memory = (),
+) -> Cursor<ItemRule, EndRule, Memory, Monitor> {
+  Cursor { contract, parties: @parties, seen: Seen { count: 0, memory }, watcher: self }
 }
 
 // Two ways to remember: keep nothing, which is the default, or keep the previous item.
@@ -44,31 +56,39 @@ pub fn keep_last<Item: Copy + Owned>(edit memory: Item?, item: Item) { memory = 
 //
 // A violation that stops the source may cost it an item. So until one is accepted, a pull that
 // would blame the supplier fails with that violation instead.
-pub fn Cursor.pull<ItemRule: Shown, EndRule: Shown, Memory, Item, E>(
+pub fn Cursor.pull<ItemRule: Shown, EndRule: Shown, Memory, W: Watcher, Item, E>(
   edit self,
-  items: readonly fn(ItemRule, Item, Seen<Memory>) -> Bool fails Violation | E = no_rules_of_two,
-  at_end: readonly fn(EndRule, Seen<Memory>) -> Bool fails Violation | E = no_rules,
+  items: readonly fn(
+    ItemRule,
+    Item,
+    Seen<Memory>,
+  ) -> Bool fails Violation | W.Failure | E allowing Monitoring = no_rules_of_two,
+  at_end: readonly fn(
+    EndRule,
+    Seen<Memory>,
+  ) -> Bool fails Violation | W.Failure | E allowing Monitoring = no_rules,
   remember: readonly fn(edit Memory, Item) = keep_nothing,
-  source: fn() -> Item? fails Violation | E,
+  source: fn() -> Item? fails Violation | W.Failure | E,
   show: readonly fn(Item) -> Text? = hidden,
-) -> Item? fails Violation | E {
+) -> Item? fails Violation | W.Failure | E {
+  check = Check { watcher: @watcher, parties: @parties, place: @contract.place }
   index = @seen.count
-  answer = source() catch problem {
+  answer = check.run(source) catch problem {
     if problem is Violation(violation) { @interruption = violation }
     fail problem
   }
 
   item = take answer else {
-    if @contract.at_end.unmet_part(rule => at_end(rule, @seen)) is some(unmet) {
-      if @interruption is some(violation) { fail violation }
-      fail blame(@parties, @contract.place, :end(index), unmet, Evidence {})
+    if check.unmet_part(@contract.at_end, rule => at_end(rule, @seen)) is some(unmet) {
+      if @interruption is some(violation) { fail check.repeat(violation) }
+      fail check.accuse(:end(index), unmet, Evidence {})
     }
 
     return none
   }
 
   // The item counts however its check ends, so that later ones are given their true positions.
-  unmet = @contract.items.unmet_part(rule => items(rule, item, @seen)) catch problem {
+  unmet = check.unmet_part(@contract.items, rule => items(rule, item, @seen)) catch problem {
     @seen.count += 1
 
     // It may be a good item, and if it were forgotten, its supplier could be blamed for the gap.
@@ -78,8 +98,8 @@ pub fn Cursor.pull<ItemRule: Shown, EndRule: Shown, Memory, Item, E>(
 
   @seen.count += 1
   if unmet is some(part) {
-    if @interruption is some(violation) { fail violation }
-    fail blame(@parties, @contract.place, :item(index), part, Evidence { value: show(item) })
+    if @interruption is some(violation) { fail check.repeat(violation) }
+    fail check.accuse(:item(index), part, Evidence { value: show(item) })
   }
 
   if @interruption is not none { @interruption = none }  // Testing first is faster.

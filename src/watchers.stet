@@ -8,10 +8,13 @@ trait Watcher: Copy + Owned {
   // A check is about to fail with this violation, which is a new offense.
   record(self, violation: Violation)
 
-  now(self) -> Int
+  // A check is about to fail with this violation, for an offense that was already reported.
+  note_repeat(self, violation: Violation)
+
+  readonly now(self) -> Int
 
   // Fails if the check at `place` mustn't pass on this report, from code that began at `since`.
-  confirm(self, report: Violation, since: Int, place: Place) fails Self.Failure
+  readonly confirm(self, report: Violation, since: Int, place: Place) fails Self.Failure
 }
 
 // Stands in for the monitor of a check that has none.
@@ -21,6 +24,7 @@ Unmonitored is Equal
 
 pub Unmonitored is Watcher {
   fn record(self, _violation: Violation) {}
+  fn note_repeat(self, _violation: Violation) {}
   fn now(self) -> Int { 0 }
   fn confirm(self, _report: Violation, _since: Int, _place: Place) fails nothing {}
 }
@@ -32,6 +36,12 @@ type Check<W: Watcher> { watcher: read W, parties: read Parties, place: read Pla
 fn Check.accuse(self, promise: Promise, unmet: any Shown, take evidence: Evidence) -> Violation {
   violation = blame(@parties, @place, promise, unmet, evidence)
   @watcher.record(violation)
+  violation
+}
+
+// Reports an offense again.
+fn Check.repeat(self, violation: Violation) -> Violation {
+  @watcher.note_repeat(violation)
   violation
 }
 

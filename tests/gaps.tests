@@ -1,9 +1,11 @@
 // Who's blamed at later pulls, once a violation has stopped a source.
-import contracts { Function, Parties, Place, Seen, Sequence, Violation, keep_last }
+import contracts {
+  Function, Ledgers, Monitor, Monitors, Place, Seen, Sequence, Violation, keep_last,
+}
+import ./rendering { Busy, call, outcome, parties, raise, render }
 
-data Busy {}
+with Monitors = Ledgers()
 
-const parties = Parties { provider: "plugin", client: "host" }
 const no_id: Int? = none
 
 const ids = Sequence<Text, Text> {
@@ -53,18 +55,10 @@ fn Pull.answer(self) -> Int? fails Violation | Busy {
   }
 }
 
-fn outcome_of(next: fn() -> Int? fails Violation | Busy) -> Text {
-  id = next() catch problem {
-    return if problem is Busy(_) { "busy" } else { "{problem}" }
-  }
-
-  id.map(number => "{number}") else "end"
-}
-
 fn outcomes(pulls: [Pull]) -> List<Text> {
   var cursor = ids.start(parties, no_id)
   pulls.map(
-    pull => outcome_of(
+    pull => outcome(
       () => cursor.pull(
         items: (rule, id, seen) => if pull is :unchecked(_) {
           fail Busy {}
@@ -115,6 +109,29 @@ Scripted is Iterator {
 test "a checked iterator repeats it too" {
   source = Scripted { pulls: [:id(1), :bad_answer, :id(3), :id(4), :id(2), :busy, :id(9), :id(9)] }
   var checked = ids.start(parties, no_id).over(source, follows, is_paired, keep_last)
-  expect source.pulls.map(_ => outcome_of(() => checked.next()))
+  expect source.pulls.map(_ => outcome(() => checked.next()))
     == ["1", not_found, not_found, not_found, "2", "busy", gap_at(4), gap_at(5)]
+}
+
+test "a monitor records a violation once, however often a sequence repeats it" {
+  monitor = Monitor(parties)
+  var cursor = monitor.start(ids, no_id)
+
+  // Each pull is inside a call, which has to take a repeat for real.
+  expect [1, -1, 3, 4, 2, 9].map(id => outcome(() => call(monitor, render, 1, () => {
+    pulled = cursor.pull(follows, is_paired, keep_last, () => call(monitor, fetch, 1, () => id))
+    pulled else panic("the source never ends")
+  }))) == ["1", not_found, not_found, not_found, "2", gap_at(4)]
+
+  expect monitor.violations().map(violation => "{violation}") == [not_found, gap_at(4)]
+}
+
+test "a made-up violation excuses no gap" {
+  monitor = Monitor(parties)
+  var cursor = monitor.start(ids, no_id)
+  expect cursor.pull(follows, is_paired, keep_last, () => 1) == 1
+  expect outcome(() => cursor.pull(follows, is_paired, keep_last, () => raise(rendering.not_found)))
+    == "unconfirmed report at ids: {rendering.not_found}"
+  expect outcome(() => cursor.pull(follows, is_paired, keep_last, () => 3)) == gap_at(1)
+  expect monitor.violations().map(violation => "{violation}") == [gap_at(1)]
 }
