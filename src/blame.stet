@@ -206,7 +206,7 @@ spec fn is_one_plain_line(text: [u8]) -> Bool {
 
 fn blame(
   parties: Parties,
-  place: Place,
+  take place: Place,
   promise: Promise,
   unmet: any Shown,
   take evidence: Evidence,

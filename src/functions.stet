@@ -30,7 +30,7 @@ pub fn Function.call<Pre: Shown, Post: Shown, Argument, Result, E>(
   show_argument: readonly fn(Argument) -> Text? = hidden,
   show_result: readonly fn(Result) -> Text? = hidden,
 ) -> Result fails Violation | E {
-  check = Check { watcher: Unmonitored {}, parties, place: @place }
+  check = Check { watcher: Unmonitored {}, parties, contract_place: @place }
   check.call(self, argument, pre, post, body, show_argument, show_result)
 }
 
@@ -50,7 +50,7 @@ pub fn Monitor.call<Pre: Shown, Post: Shown, Argument, Result, E>(
   show_argument: readonly fn(Argument) -> Text? = hidden,
   show_result: readonly fn(Result) -> Text? = hidden,
 ) -> Result fails Violation | Unconfirmed | E uses Monitors {
-  check = Check { watcher: self, parties: @parties, place: contract.place }
+  check = Check { watcher: self, parties: @parties, contract_place: contract.place }
   check.call(contract, argument, pre, post, body, show_argument, show_result)
 }
 

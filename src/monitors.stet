@@ -50,6 +50,8 @@ fn out_of_scope() -> never {
 }
 
 pub Monitor is Watcher {
+  keeps_record = true
+
   fn record(self, violation: Violation) as Monitoring uses Monitors {
     Monitors.record(@key, violation) catch _ { out_of_scope() }
   }
@@ -60,8 +62,9 @@ pub Monitor is Watcher {
 
   fn now(self) -> Int uses Monitors { @tally().clock }
 
-  fn confirm(self, report: Violation, since: Int, place: Place) fails Unconfirmed uses Monitors {
+  fn confirm(self, report: Violation, since: Int, place: pure fn() -> Place) fails Unconfirmed
+      uses Monitors {
     is_confirmed = Monitors.has_failed_with(@key, report, since) catch _ { out_of_scope() }
-    if not is_confirmed { fail Unconfirmed { place, report } }
+    if not is_confirmed { fail Unconfirmed { place: place(), report } }
   }
 }

@@ -21,13 +21,18 @@ pub data Transition<Before, State, Argument, Result> {
 
 // An object's state, under its contract. Only a checked call can edit the state, which is what
 // makes it fair to blame the supplier for a broken invariant.
-pub type Guarded<Invariant, State> {
+pub type Guarded<Invariant, State, W: Watcher = Unmonitored> {
   pub readonly contract: Object<Invariant>,
   pub readonly parties: Parties,
   pub readonly state: State,
   // The violation that stopped the last body to run, until a call finds the invariant met.
   pub readonly interruption: Violation? = none,
+  internal watcher: W,
+  // Its monitor has recorded that the invariant is unmet, and no call has found it met since.
+  internal is_damage_recorded: Bool = false,
 }
+
+Guarded is Equal
 
 // Puts a state under the contract, provided that it starts out meeting the invariant.
 pub fn Object.guard<Invariant: Copy + Shown, State, E>(
@@ -37,11 +42,37 @@ pub fn Object.guard<Invariant: Copy + Shown, State, E>(
   sound: readonly fn(Invariant, State) -> Bool fails Violation | E = no_rules,
   show: readonly fn(State) -> Text? = hidden,
 ) -> Guarded<Invariant, State> fails Violation | E {
-  if @invariant.unmet_part(rule => sound(rule, state)) is some(unmet) {
-    fail blame(parties, @place, :invariant, unmet, Evidence { state: show(state) })
-  }
+  check = Check { watcher: Unmonitored {}, parties, contract_place: @place }
+  check.first_state(self, state, sound, show)
+  Guarded { contract: self, parties, state, watcher: Unmonitored {} }
+}
 
-  Guarded { contract: self, parties, state }
+// `Object.guard`, for an object that's under this monitor from now on.
+pub fn Monitor.guard<Invariant: Copy + Shown, State, E>(
+  self,
+  contract: Object<Invariant>,
+  take state: State,
+  sound: readonly fn(
+    Invariant,
+    State,
+  ) -> Bool fails Violation | Unconfirmed | E allowing Monitoring = no_rules,
+  show: readonly fn(State) -> Text? = hidden,
+) -> Guarded<Invariant, State, Monitor> fails Violation | Unconfirmed | E uses Monitors {
+  check = Check { watcher: self, parties: @parties, contract_place: contract.place }
+  check.first_state(contract, state, sound, show)
+  Guarded { contract, parties: @parties, state, watcher: self }
+}
+
+fn Check.first_state<W: Watcher, Invariant: Shown, State, E>(
+  self,
+  contract: Object<Invariant>,
+  state: State,
+  sound: readonly fn(Invariant, State) -> Bool fails Violation | W.Failure | E allowing Monitoring,
+  show: readonly fn(State) -> Text?,
+) fails Violation | W.Failure | E {
+  if @unmet_part(contract.invariant, rule => sound(rule, state)) is some(unmet) {
+    fail @accuse(:invariant, unmet, Evidence { state: show(state) })
+  }
 }
 
 // Ends the checking, and gives the state back.
@@ -58,31 +89,49 @@ pub fn snapshot<State: Copy>(state: State) -> State { state }
 // Nothing is rolled back, and an object that's left broken refuses further calls. If a violation
 // stopped the body that left it so, they fail with that violation. Otherwise they blame its
 // supplier.
-pub fn Guarded.call<Invariant: Shown, State, Pre: Shown, Post: Shown, Argument, Before: Owned, Result: Owned, E>(
+pub fn Guarded.call<Invariant: Shown, State, W: Watcher, Pre: Shown, Post: Shown, Argument, Before: Owned, Result: Owned, E>(
   edit self,
   method: Method<Pre, Post>,
   argument: Argument,
-  sound: readonly fn(Invariant, State) -> Bool fails Violation | E = no_rules,
-  pre: readonly fn(Pre, State, Argument) -> Bool fails Violation | E = no_rules_of_two,
-  remember: readonly fn(State) -> Before = no_snapshot,
-  post: readonly fn(Post, Transition<Before, State, Argument, Result>) -> Bool fails Violation | E =
+  sound: readonly fn(Invariant, State) -> Bool fails Violation | W.Failure | E allowing Monitoring =
     no_rules,
-  body: fn(edit State, Argument) -> Result fails Violation | E,
+  pre: readonly fn(
+    Pre,
+    State,
+    Argument,
+  ) -> Bool fails Violation | W.Failure | E allowing Monitoring = no_rules_of_two,
+  remember: readonly fn(State) -> Before = no_snapshot,
+  post: readonly fn(
+    Post,
+    Transition<Before, State, Argument, Result>,
+  ) -> Bool fails Violation | W.Failure | E allowing Monitoring = no_rules,
+  body: fn(edit State, Argument) -> Result fails Violation | W.Failure | E,
   show_argument: readonly fn(Argument) -> Text? = hidden,
   show_result: readonly fn(Result) -> Text? = hidden,
   show_state: readonly fn(State) -> Text? = hidden,
-) -> Result fails Violation | E {
+) -> Result fails Violation | W.Failure | E {
   @check_invariant(method.name, :invariant_on_entry, sound, show_state)
 
   // The state is sound, so no earlier violation can excuse later damage. Testing first is faster.
   if @interruption is not none { @interruption = none }
-  if method.requires.unmet_part(rule => pre(rule, @state, argument)) is some(unmet) {
+  @is_damage_recorded = false
+  if @check(method.name).unmet_part(method.requires, rule => pre(rule, @state, argument))
+      is some(unmet) {
     evidence = Evidence { argument: show_argument(argument), state: show_state(@state) }
-    fail blame(@parties, @contract.place.method(method.name), :precondition, unmet, evidence)
+    fail @check(method.name).accuse(:precondition, unmet, evidence)
   }
 
   before = remember(@state)
-  returned = body(edit @state, argument) catch problem {
+
+  // `@check` would borrow the state too, which the body edits.
+  check = Check {
+    watcher: @watcher,
+    parties: @parties,
+    contract_place: @contract.place,
+    method_name: method.name,
+  }
+
+  returned = check.run(() => body(edit @state, argument)) catch problem {
     // A method owes the invariant even when it fails. But if a violation stopped it, as when a
     // callback misbehaved, that came first and is the one to report.
     if problem is Violation(violation) {
@@ -96,29 +145,39 @@ pub fn Guarded.call<Invariant: Shown, State, Pre: Shown, Post: Shown, Argument, 
 
   @check_invariant(method.name, :invariant, sound, show_state)
   transition = Transition { before, after: @state, argument, result: returned }
-  if method.ensures.unmet_part(rule => post(rule, transition)) is some(unmet) {
+  if @check(method.name).unmet_part(method.ensures, rule => post(rule, transition)) is some(unmet) {
     evidence = Evidence {
       argument: show_argument(argument),
       result: show_result(returned),
       state: show_state(@state),
     }
 
-    fail blame(@parties, @contract.place.method(method.name), :postcondition, unmet, evidence)
+    fail @check(method.name).accuse(:postcondition, unmet, evidence)
   }
 
   returned
 }
 
-fn Guarded.check_invariant<Invariant: Shown, State, E>(
-  self,
+fn Guarded.check_invariant<Invariant: Shown, State, W: Watcher, E>(
+  edit self,
   method_name: Str,
   promise: Promise,
-  holds: readonly fn(Invariant, State) -> Bool fails Violation | E,
+  holds: readonly fn(Invariant, State) -> Bool fails Violation | W.Failure | E allowing Monitoring,
   show: readonly fn(State) -> Text?,
-) fails Violation | E {
-  if @contract.invariant.unmet_part(rule => holds(rule, @state)) is some(unmet) {
-    if @interruption is some(violation) { fail violation }
-    evidence = Evidence { state: show(@state) }
-    fail blame(@parties, @contract.place.method(method_name), promise, unmet, evidence)
+) fails Violation | W.Failure | E {
+  check = @check(method_name)
+  unmet = check.unmet_part(@contract.invariant, rule => holds(rule, @state)) else return
+  if @interruption is some(violation) { fail check.repeat(violation) }
+  evidence = Evidence { state: show(@state) }
+  if @is_damage_recorded {
+    fail check.repeat(blame(@parties, check.place(), promise, unmet, evidence))
   }
+
+  violation = check.accuse(promise, unmet, evidence)
+  @is_damage_recorded = W.keeps_record
+  fail violation
+}
+
+fn Guarded.check(self, method_name: Str) -> Check<W> {
+  Check { watcher: @watcher, parties: @parties, contract_place: @contract.place, method_name }
 }

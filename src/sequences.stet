@@ -71,7 +71,7 @@ pub fn Cursor.pull<ItemRule: Shown, EndRule: Shown, Memory, W: Watcher, Item, E>
   source: fn() -> Item? fails Violation | W.Failure | E,
   show: readonly fn(Item) -> Text? = hidden,
 ) -> Item? fails Violation | W.Failure | E {
-  check = Check { watcher: @watcher, parties: @parties, place: @contract.place }
+  check = Check { watcher: @watcher, parties: @parties, contract_place: @contract.place }
   index = @seen.count
   answer = check.run(source) catch problem {
     if problem is Violation(violation) { @interruption = violation }

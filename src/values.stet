@@ -11,7 +11,8 @@ pub fn Value.check<Rule: Shown, T, E>(
   holds: readonly fn(Rule, T) -> Bool fails Violation | E,
   show: readonly fn(T) -> Text? = hidden,
 ) -> T fails Violation | E {
-  Check { watcher: Unmonitored {}, parties, place: @place }.value(self, value, holds, show)
+  check = Check { watcher: Unmonitored {}, parties, contract_place: @place }
+  check.value(self, value, holds, show)
 }
 
 // `Value.check`, under this monitor.
@@ -22,9 +23,8 @@ pub fn Monitor.check<Rule: Shown, T, E>(
   holds: readonly fn(Rule, T) -> Bool fails Violation | Unconfirmed | E allowing Monitoring,
   show: readonly fn(T) -> Text? = hidden,
 ) -> T fails Violation | Unconfirmed | E uses Monitors {
-  Check { watcher: self, parties: @parties, place: contract.place }.value(
-    contract, value, holds, show,
-  )
+  check = Check { watcher: self, parties: @parties, contract_place: contract.place }
+  check.value(contract, value, holds, show)
 }
 
 fn Check.value<W: Watcher, Rule: Shown, T, E>(

@@ -4,6 +4,7 @@ part of contracts
 // one that's unmonitored needs no port.
 trait Watcher: Copy + Owned {
   type Failure
+  const keeps_record: Bool
 
   // A check is about to fail with this violation, which is a new offense.
   record(self, violation: Violation)
@@ -14,7 +15,8 @@ trait Watcher: Copy + Owned {
   readonly now(self) -> Int
 
   // Fails if the check at `place` mustn't pass on this report, from code that began at `since`.
-  readonly confirm(self, report: Violation, since: Int, place: Place) fails Self.Failure
+  readonly confirm(self, report: Violation, since: Int, place: pure fn() -> Place)
+    fails Self.Failure
 }
 
 // Stands in for the monitor of a check that has none.
@@ -23,18 +25,30 @@ pub type Unmonitored {}
 Unmonitored is Equal
 
 pub Unmonitored is Watcher {
+  keeps_record = false
+
   fn record(self, _violation: Violation) {}
   fn note_repeat(self, _violation: Violation) {}
   fn now(self) -> Int { 0 }
-  fn confirm(self, _report: Violation, _since: Int, _place: Place) fails nothing {}
+  fn confirm(self, _report: Violation, _since: Int, _place: pure fn() -> Place) fails nothing {}
 }
 
 // One checked call that's under way.
-type Check<W: Watcher> { watcher: read W, parties: read Parties, place: read Place }
+type Check<W: Watcher> {
+  watcher: read W,
+  parties: read Parties,
+  contract_place: read Place,
+  method_name: Str? = none,
+}
+
+// A method's place is built on the heap, so only a check that fails asks for this.
+fn Check.place(self) -> Place {
+  if @method_name is some(name) { @contract_place.method(name) } else { @contract_place }
+}
 
 // Reports a new offense.
 fn Check.accuse(self, promise: Promise, unmet: any Shown, take evidence: Evidence) -> Violation {
-  violation = blame(@parties, @place, promise, unmet, evidence)
+  violation = blame(@parties, @place(), promise, unmet, evidence)
   @watcher.record(violation)
   violation
 }
@@ -52,7 +66,7 @@ fn Check.run<W: Watcher, T, E>(self, code: fn() -> T fails Violation | W.Failure
 
   since = @watcher.now()
   code() catch problem {
-    if problem is Violation(report) { @watcher.confirm(report, since, @place) }
+    if problem is Violation(report) { @watcher.confirm(report, since, () => @place()) }
     fail problem
   }
 }
