@@ -39,17 +39,19 @@ pub fn Monitor.call<Pre: Shown, Post: Shown, Argument, Result, E>(
   self,
   contract: Function<Pre, Post>,
   argument: Argument,
-  pre: readonly fn(Pre, Argument) -> Bool fails Violation | Unconfirmed | E allowing Monitoring =
-    no_rules,
+  pre: readonly fn(
+    Pre,
+    Argument,
+  ) -> Bool fails Violation | Unconfirmed | ShutOut | E allowing Monitoring = no_rules,
   post: readonly fn(
     Post,
     Argument,
     Result,
-  ) -> Bool fails Violation | Unconfirmed | E allowing Monitoring = no_rules_of_two,
-  body: fn(Argument) -> Result fails Violation | Unconfirmed | E,
+  ) -> Bool fails Violation | Unconfirmed | ShutOut | E allowing Monitoring = no_rules_of_two,
+  body: fn(Argument) -> Result fails Violation | Unconfirmed | ShutOut | E,
   show_argument: readonly fn(Argument) -> Text? = hidden,
   show_result: readonly fn(Result) -> Text? = hidden,
-) -> Result fails Violation | Unconfirmed | E uses Monitors {
+) -> Result fails Violation | Unconfirmed | ShutOut | E uses Monitors {
   check = Check { watcher: self, parties: @parties, contract_place: contract.place }
   check.call(contract, argument, pre, post, body, show_argument, show_result)
 }
@@ -68,10 +70,13 @@ fn Check.call<W: Watcher, Pre: Shown, Post: Shown, Argument, Result, E>(
   show_argument: readonly fn(Argument) -> Text?,
   show_result: readonly fn(Result) -> Text?,
 ) -> Result fails Violation | W.Failure | E {
+  @admit()
   if @unmet_part(contract.requires, rule => pre(rule, argument)) is some(unmet) {
     fail @accuse(:precondition, unmet, Evidence { argument: show_argument(argument) })
   }
 
+  // The provider may have been shut out while `pre` ran.
+  @admit()
   returned = @run(() => body(argument))
   if @unmet_part(contract.ensures, rule => post(rule, argument, returned)) is some(unmet) {
     evidence = Evidence { argument: show_argument(argument), result: show_result(returned) }

@@ -21,16 +21,23 @@ internal data Ledger {
 
 // A ledger's numbers, which are cheap to read however long its record is.
 internal data Tally {
+  limit: Size?,
+  strikes: Size = 0,  // The provider's violations since it was last admitted.
   provider_total: Size = 0,
   client_total: Size = 0,
   clock: Int = 0,  // Ticks each time that a check finds or repeats a violation.
 }
 
+internal fn Tally.is_shut_out(self) -> Bool { @limit is some(limit) and @strikes >= limit }
+
 internal fn Ledger.record(edit self, violation: Violation) {
   @note_failure(violation)
   @violations.push(violation)
   match violation.role {
-    :provider => @tally.provider_total += 1
+    :provider => {
+      @tally.provider_total += 1
+      @tally.strikes += 1
+    }
     :client => @tally.client_total += 1
   }
 }
@@ -44,7 +51,9 @@ internal fn Ledger.note_failure(edit self, violation: Violation) {
 // end the whole process.
 internal data UnknownMonitor {}
 
-internal fn Ledgers.open(edit self, key: tasks.Notify) { @by_key[key] = Ledger { tally: Tally {} } }
+internal fn Ledgers.open(edit self, key: tasks.Notify, limit: Size?) {
+  @by_key[key] = Ledger { tally: Tally { limit } }
+}
 
 internal fn Ledgers.violations(self, key: tasks.Notify) -> List<Violation> fails UnknownMonitor {
   @by_key.get(key)?.violations else fail UnknownMonitor {}
@@ -74,4 +83,9 @@ internal fn Ledgers.has_failed_with(
 ) -> Bool fails UnknownMonitor {
   ledger = @by_key.get(key) else fail UnknownMonitor {}
   ledger.last_failed.get(violation) is some(time) and time > since
+}
+
+internal fn Ledgers.readmit(edit self, key: tasks.Notify) fails UnknownMonitor {
+  edit ledger = @by_key.get(key) else fail UnknownMonitor {}
+  ledger.tally.strikes = 0
 }

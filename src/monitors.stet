@@ -6,10 +6,12 @@ pub type Monitor { pub readonly parties: Parties, internal key: tasks.Notify }
 
 Monitor is Equal
 
-pub fn Monitor.new(parties: Parties) -> Monitor uses Monitors, tasks {
+// With a limit, the provider is shut out while it has at least that many violations since it was
+// last admitted.
+pub fn Monitor.new(parties: Parties, limit: Size? = none) -> Monitor uses Monitors, tasks {
   // With a counter for a key, a plugin could get the same one from Ledgers of its own.
   key = tasks.Notify.new()
-  Monitors.open(key)
+  Monitors.open(key, limit)
   Monitor { parties, key }
 }
 
@@ -24,6 +26,13 @@ pub fn Monitor.total(self, role: Role) -> Size uses Monitors {
     :provider => @tally().provider_total
     :client => @tally().client_total
   }
+}
+
+pub fn Monitor.is_shut_out(self) -> Bool uses Monitors { @tally().is_shut_out() }
+
+// Starts the provider's count toward the limit again. The record and the totals stay.
+pub fn Monitor.readmit(self) uses Monitors {
+  Monitors.readmit(@key) catch _ { out_of_scope() }
 }
 
 fn Monitor.tally(self) -> Tally {
@@ -42,6 +51,17 @@ pub Unconfirmed is Shown {
   }
 }
 
+// The call or the pull at `place` was refused. This blames nobody.
+pub type ShutOut { pub readonly provider: Text, pub readonly place: Place }
+
+pub ShutOut is Shown {
+  fn text(self) -> Text {
+    claim is_one_plain_line(result)
+
+    on_one_line("{@provider} is shut out at {@place}")
+  }
+}
+
 // Lets an evaluator make monitored checks of its own, though it's `readonly`.
 pub type Monitoring {}
 
@@ -51,6 +71,12 @@ fn out_of_scope() -> never {
 
 pub Monitor is Watcher {
   keeps_record = true
+
+  fn admit(self, contract_place: Place, place: pure fn() -> Place) fails ShutOut uses Monitors {
+    if contract_place.supplier() is :provider and @is_shut_out() {
+      fail ShutOut { provider: @parties.provider, place: place() }
+    }
+  }
 
   fn record(self, violation: Violation) as Monitoring uses Monitors {
     Monitors.record(@key, violation) catch _ { out_of_scope() }

@@ -55,9 +55,9 @@ pub fn Monitor.guard<Invariant: Copy + Shown, State, E>(
   sound: readonly fn(
     Invariant,
     State,
-  ) -> Bool fails Violation | Unconfirmed | E allowing Monitoring = no_rules,
+  ) -> Bool fails Violation | Unconfirmed | ShutOut | E allowing Monitoring = no_rules,
   show: readonly fn(State) -> Text? = hidden,
-) -> Guarded<Invariant, State, Monitor> fails Violation | Unconfirmed | E uses Monitors {
+) -> Guarded<Invariant, State, Monitor> fails Violation | Unconfirmed | ShutOut | E uses Monitors {
   check = Check { watcher: self, parties: @parties, contract_place: contract.place }
   check.first_state(contract, state, sound, show)
   Guarded { contract, parties: @parties, state, watcher: self }
@@ -110,6 +110,7 @@ pub fn Guarded.call<Invariant: Shown, State, W: Watcher, Pre: Shown, Post: Shown
   show_result: readonly fn(Result) -> Text? = hidden,
   show_state: readonly fn(State) -> Text? = hidden,
 ) -> Result fails Violation | W.Failure | E {
+  @check(method.name).admit()
   @check_invariant(method.name, :invariant_on_entry, sound, show_state)
 
   // The state is sound, so no earlier violation can excuse later damage. Testing first is faster.
@@ -122,6 +123,9 @@ pub fn Guarded.call<Invariant: Shown, State, W: Watcher, Pre: Shown, Post: Shown
   }
 
   before = remember(@state)
+
+  // The provider may have been shut out while the evaluators ran.
+  @check(method.name).admit()
 
   // `@check` would borrow the state too, which the body edits.
   check = Check {

@@ -72,6 +72,7 @@ pub fn Cursor.pull<ItemRule: Shown, EndRule: Shown, Memory, W: Watcher, Item, E>
   show: readonly fn(Item) -> Text? = hidden,
 ) -> Item? fails Violation | W.Failure | E {
   check = Check { watcher: @watcher, parties: @parties, contract_place: @contract.place }
+  check.admit()
   index = @seen.count
   answer = check.run(source) catch problem {
     if problem is Violation(violation) { @interruption = violation }

@@ -20,9 +20,12 @@ pub fn Monitor.check<Rule: Shown, T, E>(
   self,
   contract: Value<Rule>,
   take value: T,
-  holds: readonly fn(Rule, T) -> Bool fails Violation | Unconfirmed | E allowing Monitoring,
+  holds: readonly fn(
+    Rule,
+    T,
+  ) -> Bool fails Violation | Unconfirmed | ShutOut | E allowing Monitoring,
   show: readonly fn(T) -> Text? = hidden,
-) -> T fails Violation | Unconfirmed | E uses Monitors {
+) -> T fails Violation | Unconfirmed | ShutOut | E uses Monitors {
   check = Check { watcher: self, parties: @parties, contract_place: contract.place }
   check.value(contract, value, holds, show)
 }

@@ -6,6 +6,9 @@ trait Watcher: Copy + Owned {
   type Failure
   const keeps_record: Bool
 
+  // Fails if the code that's supplied at `contract_place` mustn't be started.
+  admit(self, contract_place: Place, place: pure fn() -> Place) fails Self.Failure
+
   // A check is about to fail with this violation, which is a new offense.
   record(self, violation: Violation)
 
@@ -27,6 +30,7 @@ Unmonitored is Equal
 pub Unmonitored is Watcher {
   keeps_record = false
 
+  fn admit(self, _contract_place: Place, _place: pure fn() -> Place) fails nothing {}
   fn record(self, _violation: Violation) {}
   fn note_repeat(self, _violation: Violation) {}
   fn now(self) -> Int { 0 }
@@ -45,6 +49,8 @@ type Check<W: Watcher> {
 fn Check.place(self) -> Place {
   if @method_name is some(name) { @contract_place.method(name) } else { @contract_place }
 }
+
+fn Check.admit(self) fails W.Failure { @watcher.admit(@contract_place, () => @place()) }
 
 // Reports a new offense.
 fn Check.accuse(self, promise: Promise, unmet: any Shown, take evidence: Evidence) -> Violation {

@@ -1,6 +1,7 @@
 // What a monitor records of a broken object.
 import contracts {
-  Function, Guarded, Ledgers, Method, Monitor, Monitors, Object, Place, Unconfirmed, Violation,
+  Function, Guarded, Ledgers, Method, Monitor, Monitors, Object, Place, ShutOut, Unconfirmed,
+  Violation,
 }
 import ./rendering { Busy, call, not_found, outcome, parties, raise, read_bad_answer, render }
 
@@ -25,7 +26,7 @@ fn is_balanced(_rule: Text, number: Int) -> Bool { number % 2 == 0 }
 fn reports(monitor: Monitor) -> List<Text> { monitor.violations().map(violation => "{violation}") }
 
 // Adds 1, and then what `weight` gives.
-fn add_to(edit bag: Bag, weight: fn() -> Int fails Violation | Unconfirmed) -> Int {
+fn add_to(edit bag: Bag, weight: fn() -> Int fails Violation | Unconfirmed | ShutOut) -> Int {
   bag.call(add, (), is_balanced, (edit number, _) => {
     number += 1
     number += weight()

@@ -1,6 +1,6 @@
 // Which violations a monitored check passes on.
 import contracts {
-  Function, Ledgers, Monitor, Monitors, Place, Unconfirmed, Value, Violation, rules,
+  Function, Ledgers, Monitor, Monitors, Place, ShutOut, Unconfirmed, Value, Violation, rules,
 }
 import ./rendering {
   call, misuse_read, not_allowed, not_found, outcome, parties, raise, read_bad_answer, reader,
@@ -70,7 +70,7 @@ test "an evaluator's violation only passes if it was found while that rule was e
 }
 
 fn call_generically<E>(monitor: Monitor, body: fn() -> Int fails E) -> Int
-    fails Violation | Unconfirmed | E {
+    fails Violation | Unconfirmed | ShutOut | E {
   call(monitor, render, 1, body)
 }
 

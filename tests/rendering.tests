@@ -1,5 +1,5 @@
 // The interface that the tests of monitors share. A plugin's `render` is handed the host's `read`.
-import contracts { Function, Monitor, Parties, Place, Unconfirmed, Violation }
+import contracts { Function, Monitor, Parties, Place, ShutOut, Unconfirmed, Violation }
 
 pub const parties = Parties { provider: "plugin", client: "host" }
 
@@ -44,8 +44,8 @@ pub fn call<E>(
   monitor: Monitor,
   contract: Function<Text, Text>,
   argument: Int,
-  body: fn() -> Int fails Violation | Unconfirmed | E,
-) -> Int fails Violation | Unconfirmed | E {
+  body: fn() -> Int fails Violation | Unconfirmed | ShutOut | E,
+) -> Int fails Violation | Unconfirmed | ShutOut | E {
   monitor.call(contract, argument, (_, n) => n > 0, (_, _, n) => n > 0, _ => body())
 }
 
@@ -62,7 +62,7 @@ pub data Busy {}
 pub fn raise(violation: Violation) -> Int { fail violation }
 
 // What `work` returns or fails with, as it prints.
-pub fn outcome(work: fn() -> Int? fails Violation | Unconfirmed | Busy) -> Text {
+pub fn outcome(work: fn() -> Int? fails Violation | Unconfirmed | ShutOut | Busy) -> Text {
   answer = work() catch problem {
     return if problem is Busy(_) { "busy" } else { "{problem}" }
   }
