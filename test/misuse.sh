@@ -1,12 +1,14 @@
 #!/bin/sh
 # Blame is only fair if a client can't get round the checks. So each way of editing a guarded state,
-# a cursor or a checked iterator's source has to be refused by the compiler.
+# a cursor or a checked iterator's source has to be refused by the compiler. So does each way of
+# reaching a monitor without being handed it.
 set -eu
 mkdir -p tmp
 
 check() {
   cat > tmp/misuse.stet <<END
 import contracts { Object, Parties, Place, Sequence, keep_nothing, no_rules, no_rules_of_two }
+import tasks
 
 fn main() {
   parties = Parties { provider: "plugin", client: "host" }
@@ -16,15 +18,20 @@ fn main() {
   object.call(contracts.Method { name: "add" }, 1, (edit count, more) => count += more)
   _ = cursor.pull(() => 1)
   _ = words.next()
-  $1
+  with contracts.Monitors = contracts.Ledgers() {
+    monitor = contracts.Monitor(parties)
+    var monitored = monitor.start(Sequence { place: Place("ids") })
+    _ = monitored.pull(() => 1)
+    $1
+  }
 }
 END
   stet check tmp/misuse.stet > tmp/misuse.log 2>&1
 }
 
 refused() {
-  if check "$1" || ! grep -q "error: private-field" tmp/misuse.log; then
-    echo "This wasn't refused as an edit of a readonly field: $1"
+  if check "$1" || ! grep -q "error: ${2:-private-field}" tmp/misuse.log; then
+    echo "This wasn't refused with ${2:-private-field}: $1"
     cat tmp/misuse.log
     exit 1
   fi
@@ -42,4 +49,9 @@ refused 'cursor.interruption = none'
 refused 'cursor.contract.items = :always'
 refused 'cursor.parties.provider = "host"'
 refused '_ = words.source.next()'
+refused '_ = monitored.watcher'
+refused '_ = monitor.key'
+refused '_ = contracts.ShutOut { provider: "host", place: Place("ids") }'
+refused 'contracts.Monitors.readmit(tasks.Notify.new())' not-public
+refused '_ = monitored.over("a b".words(), no_rules_of_two, no_rules, keep_nothing)' unmet-trait
 rm tmp/misuse.stet tmp/misuse.log

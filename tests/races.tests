@@ -1,0 +1,46 @@
+// Several tasks under one monitor.
+import contracts { Ledgers, Monitor, Monitors, Violation }
+import cores
+import tasks
+import ./rendering {
+  call, misuse_read, not_allowed, not_found, outcome, parties, raise, read_bad_answer, render,
+  totals,
+}
+
+test "offenses on several cores are each recorded once, and no forgery passes" {
+  forged = Violation { ..not_found, condition: "fair" }
+  simulate(only: [], () => with Monitors = Ledgers() {
+    monitor = Monitor(parties)
+    outcomes = cores.map(
+      [false, true, false],
+      does_forge => outcome(() => call(monitor, render, 1, () => {
+        _ = misuse_read(monitor) catch _ {}
+        if does_forge { raise(forged) } else { read_bad_answer(monitor) }
+      })),
+    )
+
+    expect outcomes == ["{not_found}", "unconfirmed report at render: {forged}", "{not_found}"]
+    expect totals(monitor) == (3, 2) and monitor.violations().size == 5
+  })
+}
+
+fn after(delay: Duration) -> Int {
+  _ = tasks.sleep(delay)
+  1
+}
+
+test "when another task shuts the provider out, a running body finishes and no other starts"
+    with Monitors = Ledgers() {
+  monitor = Monitor(parties, limit: 1)
+  (running, waiting, offending) = tasks.all(
+    () => outcome(() => call(monitor, render, 1, () => after(2s))),
+    () => outcome(
+      () => monitor.call(render, 1, (_, _) => after(2s) > 0, (_, _, _) => true, n => n)
+    ),
+    () => outcome(() => after(1s) + misuse_read(monitor)),
+  )
+
+  expect running == "1"
+  expect waiting == "plugin is shut out at render"
+  expect offending == "{not_allowed}"
+}
