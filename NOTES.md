@@ -67,8 +67,8 @@
   repeats the latest such violation instead, until an item is accepted. An end that's accepted, or an
   item whose evaluator fails, doesn't stop that.
 - A monitor confirms a violation only if one of its checks failed with an equal one, or repeated it,
-  while that body, source or evaluator ran. The check may have been another task's. Each rule's
-  evaluation is a run of its own.
+  while that body, source or evaluator ran. The check may have been another task's. An evaluator's
+  run covers all the rules of one condition.
 - An unconfirmed report and a refusal are ordinary failures, so neither excuses a broken invariant or
   a gap in a sequence, even the client's.
 - An invariant that's unmet on entry is recorded only if no violation has been reported for that

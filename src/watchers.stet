@@ -15,11 +15,10 @@ trait Watcher: Copy + Owned {
   // A check is about to fail with this violation, for an offense that was already reported.
   note_repeat(self, violation: Violation)
 
-  readonly now(self) -> Int
+  now(self) -> Int
 
   // Fails if the check at `place` mustn't pass on this report, from code that began at `since`.
-  readonly confirm(self, report: Violation, since: Int, place: pure fn() -> Place)
-    fails Self.Failure
+  confirm(self, report: Violation, since: Int, place: pure fn() -> Place) fails Self.Failure
 }
 
 // Stands in for the monitor of a check that has none.
@@ -84,5 +83,5 @@ fn Check.unmet_part<W: Watcher, Rule, E>(
 ) -> read Condition<Rule>? fails Violation | W.Failure | E {
   from condition
 
-  condition.unmet_part(rule => @run(() => holds(rule)))
+  @run(() => condition.unmet_part(holds))
 }

@@ -1,6 +1,6 @@
 // Which violations a monitored check passes on.
 import contracts {
-  Function, Ledgers, Monitor, Monitors, Place, ShutOut, Unconfirmed, Value, Violation, rules,
+  Function, Ledgers, Monitor, Monitors, Place, ShutOut, Unconfirmed, Value, Violation,
 }
 import ./rendering {
   call, misuse_read, not_allowed, not_found, outcome, parties, raise, read_bad_answer, reader,
@@ -58,15 +58,23 @@ test "an unconfirmed report keeps the place of the first check that it reached" 
   })) == "unconfirmed report at render > argument read: {not_allowed}"
 }
 
-const width = Value<Text> { place: Place("width"), meets: rules(["first", "second"]) }
+const width = Value<Text> { place: Place("width"), meets: :rule("positive") }
 
-test "an evaluator's violation only passes if it was found while that rule was evaluated" {
+test "an evaluator's violation only passes if it was found while that condition was evaluated" {
   monitor = Monitor(parties)
   expect monitor.check(width, 1, (_, _) => read_bad_answer(monitor) > 0) fails Violation(not_found)
-  expect outcome(() => monitor.check(width, 1, (rule, _) => {
-    if rule == "second" { fail not_found }
-    (read_bad_answer(monitor) catch _ { 1 }) > 0
-  })) == "unconfirmed report at width: {not_found}"
+  expect outcome(() => monitor.check(width, 1, (_, _) => raise(not_found) > 0))
+    == "unconfirmed report at width: {not_found}"
+
+  expect outcome(
+    () => monitor.call(
+      render,
+      1,
+      pre: (_, _) => (read_bad_answer(monitor) catch _ { 1 }) > 0,
+      post: (_, _, _) => raise(not_found) > 0,
+      body: _ => read_bad_answer(monitor) catch _ { 1 },
+    )
+  ) == "unconfirmed report at render: {not_found}"
 }
 
 fn call_generically<E>(monitor: Monitor, body: fn() -> Int fails E) -> Int
