@@ -7,10 +7,13 @@
 // laws/ cover that.
 
 part laws/failures, laws/callbacks, laws/iterators, laws/evaluators, laws/interruptions
+part laws/monitors
 
+import tasks
 import ./contracts {
-  CheckedIterator, Condition, Cursor, Evidence, Function, Guarded, Method, Object, Parties, Place,
-  Promise, Seen, Sequence, Value, Violation, keep_last, snapshot,
+  CheckedIterator, Condition, Cursor, Evidence, Function, Guarded, Ledger, Ledgers, Method, Monitor,
+  Monitors, Object, Parties, Place, Promise, Role, Seen, Sequence, ShutOut, Tally, Unconfirmed,
+  Value, Violation, keep_last, snapshot,
 }
 
 // A report blames the party who supplies what's at `place`, in favor of the other.

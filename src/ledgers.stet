@@ -12,32 +12,34 @@ pub port type Ledgers { internal by_key: Map<tasks.Notify, Ledger> = Map() }
 
 pub fn Ledgers.new() -> Ledgers { Ledgers {} }
 
-internal data Ledger {
-  violations: List<Violation> = [],
+internal type Ledger {
+  internal readonly violations: List<Violation> = [],
   // When a check last failed with each violation, by the tally's clock.
   last_failed: Map<Violation, Int> = Map(),
-  tally: Tally,
+  internal readonly tally: Tally,
 }
+  claim @tally.provider_total == @violations.count(each => each.role is :provider)
+  claim @tally.client_total == @violations.count(each => each.role is :client)
+  claim every _, time in @last_failed { time <= @tally.clock }
 
 // A ledger's numbers, which are cheap to read however long its record is.
 internal data Tally {
   limit: Size?,
-  strikes: Size = 0,  // The provider's violations since it was last admitted.
   provider_total: Size = 0,
   client_total: Size = 0,
-  clock: Int = 0,  // Ticks each time that a check finds or repeats a violation.
+  forgiven: Size = 0,  // The provider's total when it was last readmitted.
+  clock: Int = 0,      // Ticks each time that a check finds or repeats a violation.
 }
 
-internal fn Tally.is_shut_out(self) -> Bool { @limit is some(limit) and @strikes >= limit }
+internal fn Tally.is_shut_out(self) -> Bool {
+  @limit is some(limit) and @provider_total - @forgiven >= limit
+}
 
 internal fn Ledger.record(edit self, violation: Violation) {
   @note_failure(violation)
   @violations.push(violation)
   match violation.role {
-    :provider => {
-      @tally.provider_total += 1
-      @tally.strikes += 1
-    }
+    :provider => @tally.provider_total += 1
     :client => @tally.client_total += 1
   }
 }
@@ -87,5 +89,5 @@ internal fn Ledgers.has_failed_with(
 
 internal fn Ledgers.readmit(edit self, key: tasks.Notify) fails UnknownMonitor {
   edit ledger = @by_key.get(key) else fail UnknownMonitor {}
-  ledger.tally.strikes = 0
+  ledger.tally.forgiven = ledger.tally.provider_total
 }
