@@ -11,9 +11,9 @@ part laws/monitors
 
 import tasks
 import ./contracts {
-  CheckedIterator, Condition, Cursor, Evidence, Function, Guarded, Ledger, Ledgers, Method, Monitor,
-  Monitors, Object, Parties, Place, Promise, Role, Seen, Sequence, ShutOut, Tally, Unconfirmed,
-  Value, Violation, keep_last, snapshot,
+  CheckedIterator, Condition, Cursor, Evidence, Function, Guarded, Ledger, Method, Monitor,
+  Monitors, NoRule, Object, Parties, Place, Promise, Role, Seen, Sequence, ShutOut, Tally,
+  Unconfirmed, Value, Violation, keep_last, snapshot,
 }
 
 // A report blames the party who supplies what's at `place`, in favor of the other.

@@ -1,31 +1,23 @@
 // The laws of a monitor, whose ledger may have any past. They're for one task at a time.
 part of proved
 
-// Real Ledgers, with no lock. A proof has to suppose that other tasks change whatever is locked.
-pub type Unshared { ledgers: Ledgers }
+// One real ledger, with no lock. A proof has to suppose that other tasks change whatever is locked.
+pub type Unshared { ledger: Ledger }
 
 Unshared is Monitors {
-  fn open(edit self, key: tasks.Notify, limit: Size?) { @ledgers.open(key, limit) }
-  fn violations(self, key: tasks.Notify) -> List<Violation> { @ledgers.violations(key) }
-  fn tally(self, key: tasks.Notify) -> Tally { @ledgers.tally(key) }
-  fn record(edit self, key: tasks.Notify, violation: Violation) { @ledgers.record(key, violation) }
-  fn readmit(edit self, key: tasks.Notify) { @ledgers.readmit(key) }
+  fn open(edit self, _key: tasks.Notify, limit: Size?) { @ledger = Ledger(limit) }
+  fn violations(self, _key: tasks.Notify) -> List<Violation> { @ledger.violations }
+  fn tally(self, _key: tasks.Notify) -> Tally { @ledger.tally }
+  fn record(edit self, _key: tasks.Notify, violation: Violation) { @ledger.record(violation) }
+  fn readmit(edit self, _key: tasks.Notify) { @ledger.readmit() }
 
-  fn note_failure(edit self, key: tasks.Notify, violation: Violation) {
-    @ledgers.note_failure(key, violation)
+  fn note_failure(edit self, _key: tasks.Notify, violation: Violation) {
+    @ledger.note_failure(violation)
   }
 
-  fn has_failed_with(self, key: tasks.Notify, violation: Violation, since: Int) -> Bool {
-    @ledgers.has_failed_with(key, violation, since)
+  fn has_failed_with(self, _key: tasks.Notify, violation: Violation, since: Int) -> Bool {
+    @ledger.has_failed_with(violation, since)
   }
-}
-
-fn Unshared.knows(self, monitor: Monitor) -> Bool { @ledgers.by_key.has(monitor.key) }
-
-spec fn Unshared.ledger(self, monitor: Monitor) -> Ledger {
-  require @knows(monitor)
-
-  @ledgers.by_key[monitor.key]
 }
 
 spec fn is_at_limit(ledger: Ledger) -> Bool {
@@ -41,9 +33,9 @@ spec fn gained(before: Ledger, after: Ledger, found: [Violation]) -> Bool {
 }
 
 pub fn open_monitor(edit world: Unshared, parties: Parties, limit: Size?) -> Monitor {
-  claim result.parties == parties and world.knows(result)
-  claim world.ledger(result).violations.is_empty()
-  claim world.ledger(result).tally.forgiven == 0 and world.ledger(result).tally.limit == limit
+  claim result.parties == parties
+  claim world.ledger.violations.is_empty()
+  claim world.ledger.tally.forgiven == 0 and world.ledger.tally.limit == limit
 
   with Monitors = edit world { Monitor(parties, limit) }
 }
@@ -51,11 +43,10 @@ pub fn open_monitor(edit world: Unshared, parties: Parties, limit: Size?) -> Mon
 pub data Reading { violations: List<Violation>, total: Size, is_shut_out: Bool }
 
 pub fn read_monitor(edit world: Unshared, monitor: Monitor, role: Role) -> Reading {
-  require world.knows(monitor)
   claim identical(world, old world)
-  claim result.violations == world.ledger(monitor).violations
+  claim result.violations == world.ledger.violations
   claim result.total == result.violations.count(each => each.role == role)
-  claim result.is_shut_out == is_at_limit(world.ledger(monitor))
+  claim result.is_shut_out == is_at_limit(world.ledger)
 
   with Monitors = edit world {
     Reading {
@@ -67,13 +58,10 @@ pub fn read_monitor(edit world: Unshared, monitor: Monitor, role: Role) -> Readi
 }
 
 pub fn readmit_provider(edit world: Unshared, monitor: Monitor) {
-  require world.knows(monitor)
-  spec before = (old world).ledger(monitor)
+  spec before = old world.ledger
 
-  claim world.knows(monitor)
-  claim world.ledger(monitor).violations == before.violations
-  claim world.ledger(monitor).tally
-    == Tally { ..before.tally, forgiven: before.tally.provider_total }
+  claim world.ledger.violations == before.violations
+  claim world.ledger.tally == Tally { ..before.tally, forgiven: before.tally.provider_total }
 
   with Monitors = edit world { monitor.readmit() }
 }
@@ -101,6 +89,11 @@ pub data Trickster { sends: Value<Int>, truths: List<Int>, failure: Failure? }
 pub data Witnessed { outcome: Outcome = :kept, has_run: Bool = false, caught: List<Violation> = [] }
 
 fn Trickster.run(self, monitor: Monitor, edit seen: Witnessed) fails Violation | Trouble {
+  claim seen.has_run
+  claim succeeds == (@failure is none)
+  claim if fails Violation(violation) { identical(@failure, some(:violation(violation))) }
+  claim if fails Trouble(trouble) { @failure == some(:trouble(trouble)) }
+
   seen.has_run = true
   sent = outcome_of(() => monitor.check(@sends, (), (rule, _) => @truths.has(rule)))
   if sent is :failed(:violation(violation)) { seen.caught = [violation] }
@@ -131,15 +124,13 @@ pub fn check_monitored(
   contract: Value<Int>,
   truths: List<Int>,
 ) -> Outcome {
-  require world.knows(monitor)
-  spec before = (old world).ledger(monitor)
+  spec before = old world.ledger
 
-  claim world.knows(monitor)
   claim if contract.meets.is_met(truths) {
-    result is :kept and gained(before, world.ledger(monitor), [])
+    result is :kept and gained(before, world.ledger, [])
   } else {
     result is :failed(:violation(violation))
-      and gained(before, world.ledger(monitor), [violation])
+      and gained(before, world.ledger, [violation])
       and blames_supplier(violation, monitor.parties, contract.place)
   }
 
@@ -156,13 +147,11 @@ pub fn call_monitored(
   post_truths: List<Int>,
   body: Trickster,
 ) -> Witnessed {
-  require world.knows(monitor)
-  spec before = (old world).ledger(monitor)
+  spec before = old world.ledger
   spec is_refused = contract.place.supplier() is :provider and is_at_limit(before)
   spec is_allowed = contract.requires.is_met(pre_truths)
   spec has_bad_result = body.failure is none and not contract.ensures.is_met(post_truths)
 
-  claim world.knows(monitor)
   claim is_refused == (result.outcome == :shut_out(monitor.parties.provider, contract.place))
   claim result.has_run == (not is_refused and is_allowed)
   claim if result.has_run and body.failure is some(failure) {
@@ -171,13 +160,13 @@ pub fn call_monitored(
 
   claim result.was_recorded(
     before,
-    world.ledger(monitor),
+    world.ledger,
     not is_refused and (not is_allowed or has_bad_result),
   )
 
   // The host never hears an accusation that isn't in the record.
   claim if result.outcome is :failed(:violation(violation)) {
-    world.ledger(monitor).violations.has(violation)
+    world.ledger.violations.has(violation)
   }
 
   var seen = Witnessed {}
@@ -189,6 +178,218 @@ pub fn call_monitored(
         pre: (rule, _) => pre_truths.has(rule),
         post: (rule, _, _) => post_truths.has(rule),
         body: _ => body.run(monitor, edit seen),
+      )
+    )
+  }
+
+  Witnessed { ..seen, outcome }
+}
+
+// The violation that a cursor or an object would repeat, if any, is in the record.
+spec fn is_on_record(interruption: Violation?, ledger: Ledger) -> Bool {
+  interruption is not some(violation) or ledger.violations.has(violation)
+}
+
+pub fn start_monitored(
+  monitor: Monitor,
+  contract: Sequence<Int, Int>,
+) -> Cursor<Int, Int, (), Monitor> {
+  claim result.watcher == monitor and result.parties == monitor.parties
+  claim result.contract == contract and result.interruption is none
+
+  monitor.start(contract)
+}
+
+// `truths` are the rules that hold of the source's answer, whether that's an item or the end.
+pub fn pull_monitored(
+  edit world: Unshared,
+  edit cursor: Cursor<Int, Int, (), Monitor>,
+  source: Trickster,
+  answer: Int?,
+  truths: List<Int>,
+) -> Witnessed {
+  spec watcher = old cursor.watcher
+  spec contract = old cursor.contract
+  spec before = old world.ledger
+  spec is_refused = contract.place.supplier() is :provider and is_at_limit(before)
+  spec owed = if answer is none { contract.at_end } else { contract.items }
+  spec has_bad_answer = not is_refused and source.failure is none and not owed.is_met(truths)
+
+  claim cursor.watcher == watcher
+  claim is_refused == (result.outcome == :shut_out(watcher.parties.provider, contract.place))
+  claim result.has_run == not is_refused
+  claim if result.has_run {
+    result.caught.is_empty() == source.sends.meets.is_met(source.truths)
+  }
+
+  claim if result.has_run and source.failure is some(failure) {
+    result.was_judged(failure, contract.place)
+  }
+
+  claim result.was_recorded(
+    before,
+    world.ledger,
+    has_bad_answer and old cursor.interruption is none,
+  )
+  claim if is_on_record(old cursor.interruption, before) {
+    is_on_record(cursor.interruption, world.ledger)
+      and if result.outcome is :failed(:violation(violation)) {
+        world.ledger.violations.has(violation)
+      }
+  }
+
+  monitor = copy cursor.watcher
+  var seen = Witnessed {}
+  outcome = with Monitors = edit world {
+    outcome_of(
+      () => _ = cursor.pull(
+        items: (rule, _, _) => truths.has(rule),
+        at_end: (rule, _) => truths.has(rule),
+        source: () => {
+          source.run(monitor, edit seen)
+          answer
+        },
+      )
+    )
+  }
+
+  Witnessed { ..seen, outcome }
+}
+
+pub fn guard_monitored(
+  edit world: Unshared,
+  monitor: Monitor,
+  contract: Object<Int>,
+  truths: List<Int>,
+) -> Guarded<Int, Int, Monitor> {
+  spec before = old world.ledger
+
+  claim if contract.invariant.is_met(truths) {
+    succeeds and gained(before, world.ledger, [])
+  } else {
+    fails Violation(violation) and gained(before, world.ledger, [violation])
+  }
+
+  claim if succeeds {
+    result.watcher == monitor and result.parties == monitor.parties and result.contract == contract
+  }
+
+  claim if succeeds {
+    result.interruption is none and not result.is_damage_recorded
+  }
+
+  with Monitors = edit world { monitor.guard(contract, 0, (rule, _) => truths.has(rule)) }
+}
+
+spec fn is_reported(object: Guarded<Int, Int, Monitor>) -> Bool {
+  object.is_damage_recorded or object.interruption is not none
+}
+
+// A method's call up to its body. Each rule that's asked after that is met.
+pub fn enter_monitored_method(
+  edit world: Unshared,
+  edit object: Guarded<Int, Int, Monitor>,
+  name: Str,
+  requires: Condition<Int>,
+  truths: MethodTruths,
+) -> Witnessed {
+  spec watcher = old object.watcher
+  spec contract = old object.contract
+  spec place = contract.place.method(name)
+  spec before = old world.ledger
+  spec is_refused = contract.place.supplier() is :provider and is_at_limit(before)
+  spec was_sound = contract.invariant.is_met(truths.before)
+  spec is_allowed = requires.is_met(truths.pre)
+  spec is_offense = if was_sound { not is_allowed } else { not is_reported(old object) }
+
+  claim object.watcher == watcher
+  claim result.has_run == (not is_refused and was_sound and is_allowed)
+  claim if is_refused { result.outcome == :shut_out(watcher.parties.provider, place) }
+  claim result.caught.is_empty()
+  claim result.was_recorded(before, world.ledger, not is_refused and is_offense)
+  claim is_reported(object) == if is_refused { is_reported(old object) } else { not was_sound }
+  claim object.interruption is none or object.interruption == old object.interruption
+  claim if not is_refused and not was_sound {
+    result.outcome is :failed(:violation(violation))
+      and if old object.interruption is some(earlier) {
+        violation == earlier
+      } else {
+        violation.promise is :invariant_on_entry
+      }
+  }
+
+  var has_run = false
+  outcome = with Monitors = edit world {
+    outcome_of(
+      () => object.call(
+        Method<Int> { name, requires },
+        (),
+        sound: (rule, _) => truths.before.has(rule),
+        pre: (rule, _, _) => truths.pre.has(rule),
+        body: (edit _, _) => has_run = true,
+      )
+    )
+  }
+
+  Witnessed { outcome, has_run }
+}
+
+// A method's call from its body on, for one that gets that far. The state counts the body's runs.
+pub fn leave_monitored_method(
+  edit world: Unshared,
+  edit object: Guarded<Int, Int, Monitor>,
+  name: Str,
+  ensures: Condition<Int>,
+  truths: MethodTruths,
+  body: Trickster,
+) -> Witnessed {
+  spec watcher = old object.watcher
+  spec contract = old object.contract
+  spec before = old world.ledger
+  spec is_refused = contract.place.supplier() is :provider and is_at_limit(before)
+  spec is_interrupted = body.failure is some(:violation(report)) and result.caught.has(report)
+  spec is_at_fault = not is_interrupted and not contract.invariant.is_met(truths.after)
+  spec has_bad_result = body.failure is none and not ensures.is_met(truths.post)
+
+  claim object.watcher == watcher
+  claim result.has_run == (not is_refused and contract.invariant.is_met(truths.before))
+  claim if result.has_run {
+    result.caught.is_empty() == body.sends.meets.is_met(body.truths)
+  }
+
+  claim if result.has_run and not is_at_fault and body.failure is some(failure) {
+    result.was_judged(failure, contract.place.method(name))
+  }
+
+  claim if result.has_run and is_at_fault {
+    result.outcome is :failed(:violation(violation)) and violation.promise is :invariant
+  }
+
+  claim if result.has_run {
+    result.was_recorded(before, world.ledger, is_at_fault or has_bad_result)
+  }
+
+  claim if result.has_run { is_reported(object) == (is_interrupted or is_at_fault) }
+  claim if result.has_run and object.interruption is some(kept) { result.caught.has(kept) }
+
+  monitor = copy object.watcher
+  prior = object.state
+  var seen = Witnessed {}
+  outcome = with Monitors = edit world {
+    outcome_of(
+      () => object.call(
+        Method<NoRule, Int> { name, ensures },
+        (),
+        sound: (rule, runs) => if runs == prior {
+          truths.before.has(rule)
+        } else {
+          truths.after.has(rule)
+        },
+        post: (rule, _) => truths.post.has(rule),
+        body: (edit runs, _) => {
+          runs += 1
+          body.run(monitor, edit seen)
+        },
       )
     )
   }

@@ -30,6 +30,7 @@ pub fn Condition.unmet_part<Rule, E>(
   holds: readonly fn(Rule) -> Bool fails E allowing Monitoring,
 ) -> read Condition<Rule>? fails E {
   from self
+  claim if self is :always { succeeds and result is none }
 
   // If evaluating any of `traps` would fail, this fails just when one of them is needed.
   claim every truths: List<Rule>, traps: List<Rule> {

@@ -8,7 +8,7 @@ part of contracts
 pub locked port Monitors = Ledgers
 
 // A ledger for each monitor. Only a Monitor has the key to one.
-pub port type Ledgers { internal by_key: Map<tasks.Notify, Ledger> = Map() }
+pub port type Ledgers { by_key: Map<tasks.Notify, Ledger> = Map() }
 
 pub fn Ledgers.new() -> Ledgers { Ledgers {} }
 
@@ -35,7 +35,12 @@ internal fn Tally.is_shut_out(self) -> Bool {
   @limit is some(limit) and @provider_total - @forgiven >= limit
 }
 
+internal fn Ledger.new(limit: Size?) -> Ledger { Ledger { tally: Tally { limit } } }
+
 internal fn Ledger.record(edit self, violation: Violation) {
+  claim @violations == old @violations + [violation]
+  claim @tally.limit == old @tally.limit and @tally.forgiven == old @tally.forgiven
+
   @note_failure(violation)
   @violations.push(violation)
   match violation.role {
@@ -49,12 +54,18 @@ internal fn Ledger.note_failure(edit self, violation: Violation) {
   @last_failed[violation] = @tally.clock
 }
 
+internal fn Ledger.has_failed_with(self, violation: Violation, since: Int) -> Bool {
+  @last_failed.get(violation) is some(time) and time > since
+}
+
+internal fn Ledger.readmit(edit self) { @tally.forgiven = @tally.provider_total }
+
 // The operations fail with this and leave the panic to their caller, since one under the lock would
 // end the whole process.
 internal data UnknownMonitor {}
 
 internal fn Ledgers.open(edit self, key: tasks.Notify, limit: Size?) {
-  @by_key[key] = Ledger { tally: Tally { limit } }
+  @by_key[key] = Ledger(limit)
 }
 
 internal fn Ledgers.violations(self, key: tasks.Notify) -> List<Violation> fails UnknownMonitor {
@@ -84,10 +95,10 @@ internal fn Ledgers.has_failed_with(
   since: Int,
 ) -> Bool fails UnknownMonitor {
   ledger = @by_key.get(key) else fail UnknownMonitor {}
-  ledger.last_failed.get(violation) is some(time) and time > since
+  ledger.has_failed_with(violation, since)
 }
 
 internal fn Ledgers.readmit(edit self, key: tasks.Notify) fails UnknownMonitor {
   edit ledger = @by_key.get(key) else fail UnknownMonitor {}
-  ledger.tally.forgiven = ledger.tally.provider_total
+  ledger.readmit()
 }

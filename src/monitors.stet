@@ -2,7 +2,7 @@ part of contracts
 
 // Watches the checks between one pair of parties. It's a handle, so each copy is the same monitor.
 // Whoever has one can add to its record, so don't give it to a party that you don't trust.
-pub type Monitor { pub readonly parties: Parties, internal key: tasks.Notify }
+pub type Monitor { pub readonly parties: Parties, key: tasks.Notify }
 
 Monitor is Equal
 

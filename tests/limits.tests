@@ -120,3 +120,10 @@ test "a refusal prints on one line" {
   expect outcome(() => monitor.call(Function { place: Place("c\u{1b}") }, (), _ => 1))
     == `a\nb is shut out at c\u{1b}`
 }
+
+test "monitors with the same parties shut out and readmit separately" {
+  first = shut_out_by_three_offenses()
+  second = shut_out_by_three_offenses()
+  second.readmit()
+  expect first.is_shut_out() and not second.is_shut_out()
+}
