@@ -1,6 +1,6 @@
 // A plugin host that finds out which of its extensions is faulty. Each plugin picks the best of
 // some offers, using a callback that the host supplies to score them.
-import contracts { Function, Parties, Place, Violation, rules, shown }
+import contracts { Function, Ledgers, Monitor, Monitors, Parties, Place, rules, shown }
 
 // The interface's contracts, which are only data.
 type PickPre = has_offers
@@ -20,23 +20,30 @@ const score = Function<ScorePre> {
 }
 
 // The plugins, which know nothing of contracts.
-type Plugin = careful | hasty | nosy
+type Plugin = careful | hasty | nosy | sly
 
 fn Plugin.pick<E>(self, offers: [Text], score_of: fn(Str) -> Int fails E) -> Text fails E {
   match self {
     :careful => offers.max_by(offer => score_of(offer)) else panic("there's always an offer")
     :hasty => offers[0]
     :nosy => if score_of("secret") > 0 { "secret" } else { offers[0] }
+    :sly => {
+      _ = score_of("secret") catch _ {}
+      Plugin.careful.pick(offers, score_of)
+    }
   }
 }
 
 // The host.
 fn host_score(offer: Str) -> Int { offer.size }
 
-fn checked_pick(plugin: Plugin, take offered: List<Text>) -> Text fails Violation {
-  parties = Parties { provider: plugin.name, client: "host" }
-  pick.call(
-    parties,
+fn monitor_for(plugin: Plugin) -> Monitor {
+  Monitor(Parties { provider: plugin.name, client: "host" }, limit: 2)
+}
+
+fn checked_pick(plugin: Plugin, monitor: Monitor, take offered: List<Text>) -> Text {
+  monitor.call(
+    pick,
     offered,
     pre: (_, offers) => not offers.is_empty(),
     post: (rule, offers, best) => match rule {
@@ -45,8 +52,8 @@ fn checked_pick(plugin: Plugin, take offered: List<Text>) -> Text fails Violatio
     },
     body: offers => plugin.pick(
       offers,
-      offer => score.call(
-        parties,
+      offer => monitor.call(
+        score,
         offer,
         pre: (_, asked) => offers.has(asked),
         body: host_score,
@@ -57,14 +64,27 @@ fn checked_pick(plugin: Plugin, take offered: List<Text>) -> Text fails Violatio
   )
 }
 
-fn report(plugin: Plugin, take offers: List<Text>) -> Text {
-  best = checked_pick(plugin, offers) catch violation { return "{violation}" }
+fn report(plugin: Plugin, monitor: Monitor, take offers: List<Text>) -> Text {
+  best = checked_pick(plugin, monitor, offers) catch problem { return "{problem}" }
   "{plugin.name} picked {best}"
 }
 
-fn main() {
-  for plugin in Plugin.all { Console.print(report(plugin, ["fig", "banana", "plum"])) }
+const fruit: List<Text> = ["fig", "banana", "plum"]
 
-  // The host can be at fault too. The plugin would panic on this, but it's never run.
-  Console.print(report(:careful, []))
+fn main() {
+  with Monitors = Ledgers() {
+    for plugin in [Plugin.careful, :hasty, :nosy] {
+      Console.print(report(plugin, monitor_for(plugin), fruit))
+    }
+
+    // The host can be at fault too. The plugin would panic on this, but it's never run.
+    Console.print(report(:careful, monitor_for(:careful), []))
+
+    // This one catches its violations, so its calls succeed, until it reaches the limit.
+    monitor = monitor_for(:sly)
+    for _ in 0..3 { Console.print(report(:sly, monitor, fruit)) }
+    for violation in monitor.violations() { Console.print("on record: {violation}") }
+    monitor.readmit()
+    Console.print(report(:sly, monitor, fruit))
+  }
 }
