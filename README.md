@@ -84,8 +84,7 @@ Check a callback by calling its contract in the closure that you hand over, as t
 interactions that go through this package are checked.
 
 A `Violation` is an ordinary failure, so code that it passes through can catch it, or fail with
-another that blames someone else. If you don't trust that code, record the violation in your closure
-before you pass it on.
+another that blames someone else. If you don't trust that code, use a monitor (see Monitors).
 
 ## Sequences
 Each pull calls the source once, and checks what it gave. A rule sees the item, how many came before
@@ -121,6 +120,12 @@ expect read_ids([2, 7, 4], 3) fails Violation { culprit: "database", promise: :i
 ```
 For a `for` loop, or code that expects an Iterator, `cursor.over(iterator, items, at_end, remember)`
 makes a checked one. It takes named functions, which can be `no_rules` and `keep_nothing`.
+
+A violation that stops a source, as when its callback gives a bad answer, may cost it an item. So the
+cursor keeps the latest one in `interruption`. Until an item is accepted, each pull that would blame
+the supplier for an item or the end fails with that violation instead. A checked iterator's `next`
+does the same, except where generic code calls it, as another checked iterator does. There its
+source's failures are a bare `E` (see Objects).
 
 ## Objects
 `guard` takes over a state, which you can then read but only edit by a checked call. A postcondition
@@ -172,17 +177,81 @@ recognized inside a bare `E`. The invariant that it interrupted would be reporte
 and at later calls. Nothing is rolled back, so after a call fails, `state` and `into_state` may give
 you a broken state.
 
+## Monitors
+A `Monitor` watches one pair of parties. It records each violation as it's found, even if that's then
+caught, lets no made-up one through, and can shut the provider out. Call its `check`, `call`, `start`
+or `guard` in place of the contract's, and pass the contract where you'd have passed the parties. A
+cursor or an object from those stays under that monitor, and has a type such as
+`Guarded<Rule, State, Monitor>`. Checked iterators can't be monitored, so such a cursor has no `over`.
+```stet
+import me/contracts { Function, Ledgers, Monitor, Monitors, Parties, Place, ShutOut }
+
+type ReadPre = allowed
+
+const render = Function { place: Place("render") }
+const reader = Function<ReadPre> { place: render.place.argument("read"), requires: :rule(:allowed) }
+
+// The plugin asks for what it mustn't, and covers that up.
+fn plugin<E>(size_of: fn(Str) -> Int fails E) -> Int {
+  size_of("secret") catch _ { 5 }
+}
+
+fn checked_render(monitor: Monitor) -> Int {
+  monitor.call(render, (), _ => plugin(name => {
+    monitor.call(reader, name, pre: (_, asked) => asked != "secret", body: asked => asked.size)
+  }))
+}
+
+test "a plugin can't hide" {
+  with Monitors = Ledgers() {
+    monitor = Monitor(Parties { provider: "plugin", client: "host" }, limit: 2)
+    for _ in 0..2 { expect checked_render(monitor) == 5 }
+    expect monitor.violations().map(violation => violation.culprit) == ["plugin", "plugin"]
+    expect monitor.is_shut_out()
+    expect checked_render(monitor) fails ShutOut { .. }
+
+    monitor.readmit()
+    expect checked_render(monitor) == 5
+    expect monitor.total(:provider) == 3 and monitor.total(:client) == 0
+  }
+}
+```
+One `with Monitors = Ledgers()` serves any number of monitors, tasks and cores, and keeps their
+records until it ends. Using a monitor under any other panics. A program that makes a monitor has to
+add `may use tasks` to this package's entry in its package.stet, since that's where each gets a key
+that nobody can forge.
+
+**Hand the plugin only closures.** Whoever holds a monitor, or a monitored cursor or object, chooses
+the evaluators, and so can have anyone blamed. An evaluator may make monitored checks itself.
+
+A monitored check can fail in two more ways. Both are ordinary failures, which blame nobody, aren't
+recorded and excuse no broken invariant. They print on one line, as violations do.
+
+| Failure | It prints as | When |
+|-|-|-|
+| `Unconfirmed` | `unconfirmed report at PLACE: REPORT` | A violation came out of a body, a source or an evaluator, and none of this monitor's checks failed with an equal one while that code ran. |
+| `ShutOut` | `NAME is shut out at PLACE` | The provider supplies what was called or pulled, and has at least `limit` violations since the start or the last `readmit`. |
+
+A body or a source that has started still finishes, and `check` and `guard` always work. With no
+limit nobody is shut out, and the client never is.
+
+**Put every check inside a monitored call under the same monitor.** A real violation from an
+unmonitored check, a checked iterator or another monitor comes out as `Unconfirmed`, and isn't
+recorded. In a generic wrapper, declare a callback as
+`fn() fails Violation | Unconfirmed | ShutOut | E`. A violation that's hidden in a bare `E` passes
+through unexamined, even if it's made up.
+
 ## What's proved
 **Conditions and places**
 - Conditions follow Boolean logic, and `rules` asks for all of its rules.
 - The provider supplies what's at a new place. The supplier swaps at each `.argument`, and at no
   other step. Each step is added to the end of the path, under the name that it was given.
 
-**Checked calls**
+**Checked calls, with no monitor**
 - `check`, `guard`, `pull` and both `call`s succeed exactly when their conditions are met, and then
   hand on the value, item or result unchanged.
 - Otherwise they blame the caller for a precondition, and the supplier for anything else, unless an
-  interrupted object repeats its violation.
+  interrupted object or sequence repeats its violation.
 - A new report has the place and the promise that were broken, with an item's position. It names the
   part of the condition that's at fault, and that part really is unmet. It holds no values if no
   `show` function was passed.
@@ -196,15 +265,17 @@ you a broken state.
 - `over` pulls nothing. Each `next` calls the source exactly once, and ends just as `pull` would,
   with rules that look at the item, the count and the memory.
 
-**Failures and callbacks**
+**Failures and callbacks, with no monitor**
 - Any violation that comes out of a function's body, a method's body or a source is passed on whole,
   so a callback's violation keeps its culprit. That body or source isn't called again, and a failed
-  source leaves its cursor as it was.
+  source leaves its cursor's count and memory as they were.
 - The same goes for any other failure, except that a method still owes the invariant. If it left
   that broken, its supplier is blamed instead.
 - After a violation stops a method's body, every call that finds the object broken fails with that
   same violation, and runs no body. That holds until a call finds it sound, however many come first,
   and even if their evaluators fail.
+- After a violation stops a source, every pull that finds a bad item or end fails with the latest
+  such violation, until an item is accepted. That it outlasts a failed evaluator is only tested.
 - Once a call has found an object sound, no earlier violation is repeated. Unless a new one stops a
   body, later calls that find it broken blame its supplier.
 - In a call with a callback that's handed a callback of its own, a broken promise always fails the
@@ -214,6 +285,19 @@ you a broken state.
   rule that comes after the answer is known can't make it fail.
 - If a good item couldn't be checked, its supplier isn't blamed for that at the next pull.
 
+**Monitors**, for one task at a time, with evaluators that neither fail nor make checks. The body or
+source in these proofs makes one monitored check, catches its violation, and then returns or fails
+with anything.
+- A check adds each new offense to the end of the record once, caught or not, and adds nothing else.
+  Damage that was already reported isn't added again. The totals are the record's counts by role.
+- A body's or a source's violation passes on just if it's equal to the one that was found while that
+  ran. Any other becomes `Unconfirmed`, and excuses no broken invariant.
+- An interrupted cursor or object only repeats a violation that's in the record.
+- A call or a pull is refused if the provider supplies it and is at its limit, and its body or source
+  then doesn't run. Otherwise that runs as it would with no monitor. Only the provider's violations
+  since its last readmission count toward the limit. Readmitting keeps the record and the totals.
+- `Unconfirmed` and `ShutOut` print with no control character, line separator or paragraph separator.
+
 **Where the proofs stop.** They're in proved.stet and laws/, and on the functions of src/. They cover
 every contract, whichever of its rules hold, for calls that return. They're checked with Ints for
 rules and values, with `keep_last` and `snapshot` for remembering, and with evaluators that always
@@ -221,6 +305,10 @@ give the same answer to the same question. Bodies and sources fail with a declar
 with one sample type, so a violation inside a bare `E` isn't covered (see Objects).
 
 **These are only tested:**
+- monitored checks that are nested deeper, made by evaluators or made in several tasks at once; an
+  evaluator's made-up report; that a refused call runs no evaluator; that monitored calls hand on
+  their values unchanged; and that monitors are kept apart;
+- a checked iterator's `next` where generic code or a `for` loop calls it;
 - other types, and other ways to remember;
 - that an evaluator's failure comes out unchanged, and what happens when both a method and its
   invariant's evaluator fail;

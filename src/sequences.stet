@@ -49,7 +49,8 @@ pub fn keep_nothing<Item>(edit _memory: (), _item: Item) {}
 pub fn keep_last<Item: Copy + Owned>(edit memory: Item?, item: Item) { memory = item }
 
 // Calls `source` exactly once, and returns its answer if that keeps the contract. A rejected item
-// is dropped, and the next pull carries on after it.
+// is dropped, and the next pull carries on after it. If a monitor has shut out the supplier,
+// `source` isn't called.
 //
 // If `items` fails, the item is dropped too, but `remember` is still given it. So to keep a
 // malformed item from `remember`, have `items` return false.

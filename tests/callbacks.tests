@@ -48,7 +48,7 @@ fn cover_up(does_rewrite: Bool, call_back: fn(Int) -> Int fails Violation) -> In
   }
 }
 
-// A violation is an ordinary failure, and the package keeps no log of them.
+// A violation is an ordinary failure, and only a monitor keeps a record of them.
 test "a provider can hide or rewrite a violation, but not one that the client recorded first" {
   does_rewrite = each(false, true)
   var recorded = List<Text>(), reported = List<Text>()
