@@ -24,14 +24,18 @@ type Plugin = careful | hasty | nosy | sly
 
 fn Plugin.pick<E>(self, offers: [Text], score_of: fn(Str) -> Int fails E) -> Text fails E {
   match self {
-    :careful => offers.max_by(offer => score_of(offer)) else panic("there's always an offer")
+    :careful => top_scorer(offers, score_of)
     :hasty => offers[0]
     :nosy => if score_of("secret") > 0 { "secret" } else { offers[0] }
     :sly => {
       _ = score_of("secret") catch _ {}
-      Plugin.careful.pick(offers, score_of)
+      top_scorer(offers, score_of)
     }
   }
+}
+
+fn top_scorer<E>(offers: [Text], score_of: fn(Str) -> Int fails E) -> Text fails E {
+  offers.max_by(offer => score_of(offer)) else panic("there's always an offer")
 }
 
 // The host.
