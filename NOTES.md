@@ -1,12 +1,10 @@
 # Notes
 
 ## Open questions about the spec
-- **Is a call "under way" before its body starts?** The provider can be shut out while a call's
-  precondition or invariant is being evaluated, by another task or by a check in the evaluator. Rule
-  14 is taken to win, so that call is refused, though its evaluators have run.
-- **Should repeats count toward the limit?** They add nothing to the record, so they don't. A provider
-  that misuses one callback in its source can then give any number of bad items for that one
-  violation, until an item is accepted. None of them is handed on.
+- **What should a call do with a default that doesn't meet its postcondition?** The ticket on defaults
+  has every refused call return its default, but rule 4 forbids handing that one on. Rule 4 is taken
+  to win, so the call is refused, as if it had no default. Nobody is blamed and nothing is recorded,
+  since the provider didn't supply the value, and the client promised it nothing about defaults.
 
 ## Rules that must always hold
 1. Whoever supplied the offending value is blamed, and never the other party: the caller for a bad
@@ -30,6 +28,8 @@
     hidden in a bare `fails E` is an ordinary failure, and isn't covered.
 14. No monitored call or pull starts a shut-out provider's code, and the client's violations never
     count toward the limit.
+15. A default never takes the place of the result or the failure of a body that ran.
+16. A call that returns its default has run no body.
 
 ## Other rules that a user would notice
 - A violation is an ordinary failure, and only a monitor records it. So a provider can catch the one
@@ -77,3 +77,10 @@
 - The provider is shut out while its violations since the start, or its last readmission, number at
   least the limit. So a limit of 0 shuts it out for good, and readmitting a provider that isn't shut
   out still restarts its count.
+- A call or a pull is under way only once its body or source has started. So if the provider is shut
+  out while a precondition or an invariant on entry is evaluated, a call that meets them is still
+  refused, or returns its default. One that doesn't meet them fails with that violation.
+- Repeats don't count toward the limit. So a provider that misuses one callback in its source can give
+  any number of bad items for that one violation, until an item is accepted. None is handed on.
+- A call that's refused on entry doesn't evaluate its precondition. So it returns a default that meets
+  the postcondition even if its argument is bad, and nobody is blamed.
