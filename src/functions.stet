@@ -31,10 +31,14 @@ pub fn Function.call<Pre: Shown, Post: Shown, Argument, Result, E>(
   show_result: readonly fn(Result) -> Text? = hidden,
 ) -> Result fails Violation | E {
   check = Check { watcher: Unmonitored {}, parties, contract_place: @place }
-  check.call(self, argument, pre, post, body, show_argument, show_result)
+  check.call(self, argument, pre, post, body, show_argument, show_result, default: none)
 }
 
 // `Function.call`, under this monitor.
+//
+// Where this call would be refused because the provider is shut out, it returns `default` instead,
+// if that meets the postcondition. So `post` may see an argument that `pre` hasn't. A refusal that
+// comes out of the body or an evaluator still passes through.
 pub fn Monitor.call<Pre: Shown, Post: Shown, Argument, Result, E>(
   self,
   contract: Function<Pre, Post>,
@@ -51,9 +55,10 @@ pub fn Monitor.call<Pre: Shown, Post: Shown, Argument, Result, E>(
   body: fn(Argument) -> Result fails Violation | Unconfirmed | ShutOut | E,
   show_argument: readonly fn(Argument) -> Text? = hidden,
   show_result: readonly fn(Result) -> Text? = hidden,
+  take default: Result? = none,
 ) -> Result fails Violation | Unconfirmed | ShutOut | E uses Monitors {
   check = Check { watcher: self, parties: @parties, contract_place: contract.place }
-  check.call(contract, argument, pre, post, body, show_argument, show_result)
+  check.call(contract, argument, pre, post, body, show_argument, show_result, default)
 }
 
 fn Check.call<W: Watcher, Pre: Shown, Post: Shown, Argument, Result, E>(
@@ -69,14 +74,21 @@ fn Check.call<W: Watcher, Pre: Shown, Post: Shown, Argument, Result, E>(
   body: fn(Argument) -> Result fails Violation | W.Failure | E,
   show_argument: readonly fn(Argument) -> Text?,
   show_result: readonly fn(Result) -> Text?,
+  take default: Result?,
 ) -> Result fails Violation | W.Failure | E {
-  @admit()
+  @admit() catch refusal {
+    return @usable_default(contract.ensures, argument, post, default) else fail refusal
+  }
+
   if @unmet_part(contract.requires, rule => pre(rule, argument)) is some(unmet) {
     fail @accuse(:precondition, unmet, Evidence { argument: show_argument(argument) })
   }
 
   // The provider may have been shut out while `pre` ran.
-  @admit()
+  @admit() catch refusal {
+    return @usable_default(contract.ensures, argument, post, default) else fail refusal
+  }
+
   returned = @run(() => body(argument))
   if @unmet_part(contract.ensures, rule => post(rule, argument, returned)) is some(unmet) {
     evidence = Evidence { argument: show_argument(argument), result: show_result(returned) }
@@ -84,4 +96,24 @@ fn Check.call<W: Watcher, Pre: Shown, Post: Shown, Argument, Result, E>(
   }
 
   returned
+}
+
+// The default, unless it breaks the postcondition. That's no offense, since it never passed from
+// one party to the other.
+fn Check.usable_default<W: Watcher, Post, Argument, Result, E>(
+  self,
+  ensures: Condition<Post>,
+  argument: Argument,
+  post: readonly fn(
+    Post,
+    Argument,
+    Result,
+  ) -> Bool fails Violation | W.Failure | E allowing Monitoring,
+  take default: Result?,
+) -> Result? fails Violation | W.Failure | E {
+  from default
+
+  value = try take default
+  if @unmet_part(ensures, rule => post(rule, argument, value)) is not none { return none }
+  some(value)
 }

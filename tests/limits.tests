@@ -4,16 +4,14 @@ import contracts {
   Violation,
 }
 import ./rendering {
-  call, misuse_read, not_allowed, outcome, parties, read_bad_answer, read_well, reader, render,
-  totals,
+  call, misuse_read, must_not_run, not_allowed, outcome, parties, read_bad_answer, read_well,
+  reader, render, totals,
 }
 
 with Monitors = Ledgers()
 
 const bag = Object<Text> { place: Place("bag"), invariant: :rule("balanced") }
 const add = Method { name: "add" }
-
-fn must_not_run() -> Int { panic("the plugin is shut out") }
 
 fn shut_out_by_three_offenses() -> Monitor {
   monitor = Monitor(parties, limit: 2)

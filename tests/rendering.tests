@@ -45,8 +45,16 @@ pub fn call<E>(
   contract: Function<Text, Text>,
   argument: Int,
   body: fn() -> Int fails Violation | Unconfirmed | ShutOut | E,
+  default: Int? = none,
 ) -> Int fails Violation | Unconfirmed | ShutOut | E {
-  monitor.call(contract, argument, (_, n) => n > 0, (_, _, n) => n > 0, _ => body())
+  monitor.call(
+    contract,
+    argument,
+    (_, n) => n > 0,
+    (_, _, n) => n > 0,
+    _ => body(),
+    default: default,
+  )
 }
 
 pub fn read_well(monitor: Monitor) -> Int { call(monitor, reader, 1, () => 5) }
@@ -60,6 +68,7 @@ pub fn totals(monitor: Monitor) -> (Int, Int) { (monitor.total(:provider), monit
 pub data Busy {}
 
 pub fn raise(violation: Violation) -> Int { fail violation }
+pub fn must_not_run() -> Int { panic("the plugin is shut out") }
 
 // What `work` returns or fails with, as it prints.
 pub fn outcome(work: fn() -> Int? fails Violation | Unconfirmed | ShutOut | Busy) -> Text {

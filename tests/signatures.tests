@@ -43,3 +43,11 @@ test "a monitor hands on values that borrow, or can't be copied" with Monitors =
   expect monitor.check(anything, Ticket { number: 1 }, (_, _) => true).number == 1
   expect monitor.call(Function { place }, 2, size => parties.client[..size]) == "ho"
 }
+
+test "a default may borrow, or be a value that can't be copied" with Monitors = Ledgers() {
+  monitor = Monitor(parties, limit: 0)
+  contract = Function { place }
+  spare = Ticket { number: 7 }
+  expect monitor.call(contract, 1, number => Ticket { number }, default: spare).number == 7
+  expect monitor.call(contract, "ant", first_letter, default: parties.client[..2]) == "ho"
+}

@@ -1,0 +1,193 @@
+// Calls that answer with a default while the provider is shut out.
+import contracts {
+  Function, Ledgers, Monitor, Monitors, NoRule, Place, ShutOut, Unconfirmed, Value, Violation,
+}
+import ./rendering {
+  Busy, call, misuse_read, must_not_run, not_allowed, not_found, outcome, parties, raise, reader,
+  render, totals,
+}
+
+with Monitors = Ledgers()
+
+const done = Function { place: reader.place.argument("done") }
+const not_positive = "plugin broke a promise to host at render: postcondition positive isn't met"
+
+test "each call returns its own default, from the shutting out until the readmission" {
+  monitor = Monitor(parties, limit: 1)
+  expect call(monitor, render, 1, () => 5, default: 7) == 5
+  expect outcome(() => call(monitor, render, 1, () => -1, default: 7)) == not_positive
+  expect call(monitor, render, 1, must_not_run, default: 7) == 7
+  expect call(monitor, render, 1, must_not_run, default: 9) == 9
+  expect monitor.violations().map(violation => "{violation}") == [not_positive]
+  expect totals(monitor) == (1, 0) and monitor.is_shut_out()
+
+  expect outcome(() => call(monitor, render, 1, must_not_run)) == "plugin is shut out at render"
+  monitor.readmit()
+  expect call(monitor, render, 1, () => 5, default: 7) == 5
+}
+
+test "a body that shuts its provider out still gives its own result" {
+  monitor = Monitor(parties, limit: 1)
+  expect call(monitor, render, 1, () => misuse_read(monitor) catch _ { 5 }, default: 7) == 5
+  expect call(monitor, render, 1, must_not_run, default: 7) == 7
+}
+
+// Fails with a refusal that has the same monitor and place as an outer `render`'s own would.
+fn offend_then_render(monitor: Monitor) -> Int {
+  _ = misuse_read(monitor) catch _ {}
+  call(monitor, render, 1, must_not_run)
+}
+
+test "a body that shuts its provider out still gives its own failure" {
+  monitor = Monitor(parties, limit: 1)
+  expect call(monitor, render, 1, () => misuse_read(monitor), default: 7) fails Violation(
+    not_allowed
+  )
+
+  monitor.readmit()
+  expect call(monitor, render, 1, () => offend_then_render(monitor), default: 7) fails ShutOut {
+    ..,
+  }
+}
+
+fn read_then_done(monitor: Monitor, done_default: Int?) -> Int {
+  call(monitor, reader, 1, default: 3, () => {
+    monitor.call(done, (), _ => must_not_run(), default: done_default)
+  })
+}
+
+test "a callback's refusal is replaced by its own default, and not by its caller's" {
+  monitor = Monitor(parties, limit: 0)
+  expect outcome(() => read_then_done(monitor, done_default: none))
+    == "plugin is shut out at render > argument read > argument done"
+  expect read_then_done(monitor, done_default: 4) == 4
+  expect monitor.violations().is_empty()
+}
+
+test "another monitor's refusal passes through a body, as its other failures do" {
+  monitor = Monitor(parties)
+  other = Monitor(parties, limit: 0)
+  expect call(
+    monitor,
+    render,
+    1,
+    () => call(other, render, 1, must_not_run),
+    default: 7,
+  ) fails ShutOut { .. }
+  expect call(monitor, render, 1, () => fail Busy {}, default: 7) fails Busy {}
+  expect call(monitor, render, 1, () => raise(not_found), default: 7) fails Unconfirmed { .. }
+}
+
+// The evaluator for `ready` finds a bad value of the plugin's, and catches the violation.
+fn render_after_bad_width(monitor: Monitor, is_ready: Bool, default: Int = 7) -> Int {
+  width = Value<Text> { place: Place("width"), meets: :rule("positive") }
+  monitor.call(
+    render,
+    1,
+    pre: (_, _) => {
+      _ = monitor.check(width, 0, (_, n) => n > 0) catch _ {}
+      is_ready
+    },
+    post: (_, _, n) => n > 0,
+    body: _ => must_not_run(),
+    default: default,
+  )
+}
+
+test "a call returns its default if its own evaluator shut the provider out" {
+  monitor = Monitor(parties, limit: 1)
+  expect render_after_bad_width(monitor, is_ready: true) == 7
+  expect monitor.violations() is [Violation { culprit: "plugin", promise: :value, .. }]
+}
+
+test "a precondition that's found unmet is reported, though the provider was shut out meanwhile" {
+  monitor = Monitor(parties, limit: 1)
+  expect render_after_bad_width(monitor, is_ready: false) fails Violation { culprit: "host", .. }
+  expect totals(monitor) == (1, 1)
+}
+
+test "a refusal that comes out of an evaluator passes on" {
+  monitor = Monitor(parties, limit: 1)
+  refused_rule = each("ready", "positive")
+  expect monitor.call(
+    render,
+    1,
+    pre: (rule, _) => rule != refused_rule or offend_then_render(monitor) > 0,
+    post: (_, _, _) => offend_then_render(monitor) > 0,
+    body: _ => 5,
+    default: 7,
+  ) fails ShutOut { .. }
+}
+
+test "a call that's refused on entry returns its default, whatever its argument" {
+  monitor = Monitor(parties, limit: 0)
+  expect call(monitor, render, -1, must_not_run, default: 7) == 7
+  expect monitor.violations().is_empty()
+}
+
+test "a default that breaks the postcondition leaves the call refused, and blames nobody" {
+  monitor = Monitor(parties, limit: 1)
+
+  // The first call is refused after its precondition, and the second on entry.
+  for _ in 0..2 {
+    expect outcome(() => render_after_bad_width(monitor, is_ready: true, default: -7))
+      == "plugin is shut out at render"
+    expect totals(monitor) == (1, 0)
+  }
+}
+
+test "a default is judged with its call's argument" {
+  monitor = Monitor(parties, limit: 0)
+  grow = Function<NoRule, Text> { place: Place("grow"), ensures: :rule("larger") }
+  (size, expected) = each((6, "7"), (7, "plugin is shut out at grow"))
+  expect outcome(
+    () => monitor.call(
+      grow,
+      size,
+      post: (_, given, n) => n > given,
+      body: _ => must_not_run(),
+      default: 7,
+    )
+  ) == expected
+}
+
+test "an evaluator that's judging a default can fail, but can't make a violation up" {
+  monitor = Monitor(parties, limit: 0)
+  (is_busy, expected) = each((true, "busy"), (false, "unconfirmed report at render: {not_found}"))
+  expect outcome(
+    () => monitor.call(
+      render,
+      1,
+      pre: (_, _) => must_not_run() > 0,
+      post: (_, _, _) => if is_busy { fail Busy {} } else { raise(not_found) > 0 },
+      body: _ => must_not_run(),
+      default: 7,
+    )
+  ) == expected
+}
+
+test "a default isn't judged while the provider is admitted" {
+  expect Monitor(parties).call(
+    render,
+    1,
+    pre: (_, _) => true,
+    post: (_, _, n) => n == 5 or must_not_run() > 0,
+    body: _ => 5,
+    default: -7,
+  ) == 5
+}
+
+test "a default makes no difference to a function that the client supplies" {
+  monitor = Monitor(parties, limit: 0)
+  expect call(monitor, reader, 1, () => 5, default: 3) == 5
+  expect call(monitor, reader, -1, () => 5, default: 3) fails Violation(not_allowed)
+  expect call(monitor, reader, 1, () => -1, default: 3) fails Violation(not_found)
+}
+
+test "an optional result can default to none, and a call with no result can be skipped" {
+  monitor = Monitor(parties, limit: 0)
+  expect monitor.call(done, (), _ => some(must_not_run()), default: some(none)) is none
+  expect monitor.call(done, (), _ => some(must_not_run()), default: some(some(4))) == 4
+  expect monitor.call(done, (), _ => some(must_not_run()), default: none) fails ShutOut { .. }
+  monitor.call(done, (), _ => _ = must_not_run(), default: ())
+}
