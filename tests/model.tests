@@ -18,8 +18,11 @@ data Call { pre: Code, body: Code, post: Code }
 data Pull { source: Code, rule: Code }
 data MethodCall { entry: Code, call: Call, exit: Code }
 
+// Where a function's result came from. Some calls are given a default.
+type Answer = from_body | from_default
+
 data Step { supplier: Role, action: Action }
-type Action = check(Code) | call(Call) | pulls(List<Pull>) | object(Code, List<MethodCall>)
+type Action = check(Code) | call(Call, Answer?) | pulls(List<Pull>) | object(Code, List<MethodCall>)
 
 fn place_of(supplier: Role) -> Place {
   if supplier is :provider { render.place } else { reader.place }
@@ -60,7 +63,7 @@ fn Author.step(edit self, depth: Int) -> Step {
   count = 1 + @rng.below(5)
   action: Action = match @rng.below(4) {
     0 => :check(@code(depth))
-    1 => :call(@call(depth))
+    1 => :call(@call(depth), if @rng.below(2) == 0 { some(:from_default) } else { none })
     2 => :pulls(List.filled_by(count, _ => Pull { source: @code(depth), rule: @code(depth) }))
     else => :object(
       @code(depth),
@@ -105,13 +108,23 @@ fn Step.run(self, monitor: Monitor) fails Violation | Unconfirmed | ShutOut | Bu
   match @action {
     :check(rule) =>
       monitor.check(Value<Text> { place, meets: :rule("good") }, (), (_, _) => rule.run(monitor))
-    :call(call) => _ = monitor.call(
-      Function<Text, Text> { place, requires: :rule("good"), ensures: :rule("good") },
-      (),
-      pre: (_, _) => call.pre.run(monitor),
-      post: (_, _, _) => call.post.run(monitor),
-      body: _ => call.body.run(monitor),
-    )
+    :call(call, default) => {
+      var has_run = false
+      answer = monitor.call(
+        Function<Text, Text> { place, requires: :rule("good"), ensures: :rule("good") },
+        (),
+        pre: (_, _) => call.pre.run(monitor),
+        post: (_, _, _) => call.post.run(monitor),
+        body: _ => {
+          has_run = true
+          _ = call.body.run(monitor)
+          Answer.from_body
+        },
+        default: default,
+      )
+
+      expect has_run == (answer is :from_body)
+    }
     :pulls(pulls) => {
       var cursor =
         monitor.start(Sequence<Text, Text> { place, items: :rule("good"), at_end: :rule("good") })
@@ -160,8 +173,10 @@ fn Model.is_shut_out(self) -> Bool {
   @limit is some(limit) and @record[@admitted_at..].count(found => found.role is :provider) >= limit
 }
 
+fn Model.refuses(self, supplier: Role) -> Bool { supplier is :provider and @is_shut_out() }
+
 fn Model.admit(self, supplier: Role, place: Place) fails Failure {
-  if supplier is :provider and @is_shut_out() { fail :shut_out(place) }
+  if @refuses(supplier) { fail :shut_out(place) }
 }
 
 fn Model.raise(edit self, violation: Violation, is_new: Bool = true) fails Failure {
@@ -196,9 +211,9 @@ fn Model.step(edit self, step: Step) fails Failure {
   place = place_of(supplier)
   match step.action {
     :check(rule) => @demand(rule, supplier, place, :value)
-    :call(call) => {
-      @admit(supplier, place)
-      @demand(call.pre, supplier.other(), place, :precondition)
+    :call(call, default) => {
+      if not @refuses(supplier) { @demand(call.pre, supplier.other(), place, :precondition) }
+      if @refuses(supplier) and default is not none and @run(call.post, place) { return }
       @admit(supplier, place)
       _ = @run(call.body, place)
       @demand(call.post, supplier, place, :postcondition)

@@ -44,3 +44,17 @@ test "when another task shuts the provider out, a running body finishes and no o
   expect waiting == "plugin is shut out at render"
   expect offending == "{not_allowed}"
 }
+
+test "when another task shuts the provider out, just the calls that haven't started get defaults"
+    with Monitors = Ledgers() {
+  monitor = Monitor(parties, limit: 1)
+  (running, waiting, late, _) = tasks.all(
+    () => call(monitor, render, 1, () => after(2s), default: 7),
+    () => monitor.call(render, 1, (_, _) => after(2s) > 0, (_, _, _) => true, n => n, default: 8),
+    () => call(monitor, render, after(2s), () => 1, default: 9),
+    () => outcome(() => after(1s) + misuse_read(monitor)),
+  )
+
+  expect (running, waiting, late) == (1, 8, 9)
+  expect monitor.violations() == [not_allowed] and monitor.is_shut_out()
+}
