@@ -7,7 +7,7 @@
 // laws/ cover that.
 
 part laws/failures, laws/callbacks, laws/iterators, laws/evaluators, laws/interruptions
-part laws/monitors
+part laws/monitors, laws/defaults
 
 import tasks
 import ./contracts {
