@@ -241,6 +241,39 @@ recorded. In a generic wrapper, declare a callback as
 `fn() fails Violation | Unconfirmed | ShutOut | E`. A violation that's hidden in a bare `E` passes
 through unexamined, even if it's made up.
 
+### Defaults
+Give a monitor's `call` a `default`, and it returns that where it would have been refused. That works
+for a function or a callback at any depth, but not for a method or a pull.
+```stet
+import me/contracts { Function, Ledgers, Monitor, Monitors, NoRule, Parties, Place, Violation }
+
+type WidthPost = positive
+
+const width = Function<NoRule, WidthPost> { place: Place("width"), ensures: :rule(:positive) }
+
+fn checked_width(monitor: Monitor, plugin: fn() -> Int) -> Int {
+  monitor.call(width, (), post: (_, _, columns) => columns > 0, body: _ => plugin(), default: 80)
+}
+
+test "the host carries on without its plugin" {
+  with Monitors = Ledgers() {
+    monitor = Monitor(Parties { provider: "plugin", client: "host" }, limit: 1)
+    expect checked_width(monitor, () => 5) == 5
+    expect checked_width(monitor, () => -1) fails Violation { culprit: "plugin", .. }
+    expect checked_width(monitor, () => 5) == 80
+  }
+}
+```
+Only the call's own refusal is replaced. One that comes out of its body or an evaluator passes on, as
+all other failures do. Returning a default runs no body, records nothing and readmits nobody.
+
+**A default has to meet the postcondition,** or the call is refused as if it had none, and nobody is
+blamed. It's only checked when it's needed. A call that's refused on entry skips `pre`, so the `post`
+of a call with a default mustn't assume that the argument is good.
+
+`default: none` means that there's no default. For an optional result that should default to none,
+write `default: some(none)`. For a function with no result, `default: ()` skips a refused call.
+
 ## What's proved
 **Conditions and places**
 - Conditions follow Boolean logic, and `rules` asks for all of its rules.
@@ -293,10 +326,20 @@ with anything.
 - A body's or a source's violation passes on just if it's equal to the one that was found while that
   ran. Any other becomes `Unconfirmed`, and excuses no broken invariant.
 - An interrupted cursor or object only repeats a violation that's in the record.
-- A call or a pull is refused if the provider supplies it and is at its limit, and its body or source
-  then doesn't run. Otherwise that runs as it would with no monitor. Only the provider's violations
-  since its last readmission count toward the limit. Readmitting keeps the record and the totals.
+- A pull, or a call with no default, is refused if the provider supplies it and is at its limit, and
+  its body or source then doesn't run. Otherwise that runs as it would with no monitor. Only the
+  provider's violations since its last readmission count toward the limit. Readmitting keeps the
+  record and the totals.
 - `Unconfirmed` and `ShutOut` print with no control character, line separator or paragraph separator.
+
+**Defaults**, with evaluators that neither fail nor make checks, and a body that makes no checks
+- Whatever other tasks do, a call that succeeds returns its body's result if that ran, and otherwise
+  its default. Either one meets the postcondition.
+- If a body fails, so does its call. A refusal or a failure of the body's own comes out unchanged.
+- For one task at a time, a call that would be refused returns its default if that meets the
+  postcondition, and is otherwise refused. Either way, its monitor is unchanged. Any other call
+  returns its body's result if its conditions are met, and otherwise fails with a violation, which
+  is recorded once.
 
 **Where the proofs stop.** They're in proved.stet and laws/, and on the functions of src/. They cover
 every contract, whichever of its rules hold, for calls that return. They're checked with Ints for
@@ -306,8 +349,11 @@ with one sample type, so a violation inside a bare `E` isn't covered (see Object
 
 **These are only tested:**
 - monitored checks that are nested deeper, made by evaluators or made in several tasks at once; an
-  evaluator's made-up report; that a refused call runs no evaluator; that monitored calls hand on
-  their values unchanged; and that monitors are kept apart;
+  evaluator's made-up report; that a call that's refused on entry runs no evaluator, except `post` on
+  its default; that a monitored `check`, `pull` or method hands on its value unchanged; and that
+  monitors are kept apart;
+- that a default doesn't replace an evaluator's failure, and is returned if the provider is shut out
+  while `pre` runs;
 - a checked iterator's `next` where generic code or a `for` loop calls it;
 - other types, and other ways to remember;
 - that an evaluator's failure comes out unchanged, and what happens when both a method and its
