@@ -323,23 +323,31 @@ source in these proofs makes one monitored check, catches its violation, and the
 with anything.
 - A check adds each new offense to the end of the record once, caught or not, and adds nothing else.
   Damage that was already reported isn't added again. The totals are the record's counts by role.
-- A body's or a source's violation passes on just if it's equal to the one that was found while that
-  ran. Any other becomes `Unconfirmed`, and excuses no broken invariant.
+- A violation that comes out of a body or a source passes on if the monitor found an equal one while
+  that code ran. Any other becomes `Unconfirmed`, and excuses no broken invariant.
 - An interrupted cursor or object only repeats a violation that's in the record.
 - A pull, or a call with no default, is refused if the provider supplies it and is at its limit, and
-  its body or source then doesn't run. Otherwise that runs as it would with no monitor. Only the
-  provider's violations since its last readmission count toward the limit. Readmitting keeps the
-  record and the totals.
+  its body or source then doesn't run. Otherwise that code runs just when it would with no monitor.
+- Only the provider's violations since its last readmission count toward the limit. Readmitting keeps
+  the record and the totals.
 - `Unconfirmed` and `ShutOut` print with no control character, line separator or paragraph separator.
+
+Under a monitor, only `check` is proved to blame the right party. For a function, a sequence or an
+object, that's only tested. So is `Ledgers`, which finds and updates each monitor's record, since the
+proofs use a stand-in that holds just one.
 
 **Defaults**, with evaluators that neither fail nor make checks, and a body that makes no checks
 - Whatever other tasks do, a call that succeeds returns its body's result if that ran, and otherwise
   its default. Either one meets the postcondition.
 - If a body fails, so does its call. A refusal or a failure of the body's own comes out unchanged.
 - For one task at a time, a call that would be refused returns its default if that meets the
-  postcondition, and is otherwise refused. Either way, its monitor is unchanged. Any other call
-  returns its body's result if its conditions are met, and otherwise fails with a violation, which
-  is recorded once.
+  postcondition, and is otherwise refused. Either way, nothing is recorded and nobody is readmitted.
+- For one task at a time, a default doesn't hide a broken promise. A call that wouldn't be refused
+  still fails with a violation if a condition is unmet, and records it once.
+
+A default should never get anyone blamed, but that's only proved for a `post` that makes no checks.
+If `post` makes a monitored check that the default fails, the provider can be blamed for it, and that
+goes on its record. This is a known bug (see REVIEWS.md).
 
 **Where the proofs stop.** They're in proved.stet and laws/, and on the functions of src/. They cover
 every contract, whichever of its rules hold, for calls that return. They're checked with Ints for
