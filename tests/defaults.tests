@@ -191,3 +191,28 @@ test "an optional result can default to none, and a call with no result can be s
   expect monitor.call(done, (), _ => some(must_not_run()), default: none) fails ShutOut { .. }
   monitor.call(done, (), _ => _ = must_not_run(), default: ())
 }
+
+// The postcondition would panic on an empty list.
+fn pick_from(monitor: Monitor, offered: [Int], default: Int?) -> Int {
+  monitor.call(
+    Function<Text, Text> {
+      place: Place("pick"),
+      requires: :rule("has_offers"),
+      ensures: :rule("at_most_first"),
+    },
+    offered,
+    pre: (_, offers) => if default is none { must_not_run() > 0 } else { not offers.is_empty() },
+    post: (_, offers, picked) => picked <= offers[0],
+    body: _ => must_not_run(),
+    default: default,
+  )
+}
+
+test "a call with a default blames its caller for a bad argument, and doesn't judge the default" {
+  monitor = Monitor(parties, limit: 0)
+  expect outcome(() => pick_from(monitor, [], default: 0))
+    == "host broke a promise to plugin at pick: precondition has_offers isn't met"
+  expect pick_from(monitor, [4], default: 0) == 0
+  expect outcome(() => pick_from(monitor, [], default: none)) == "plugin is shut out at pick"
+  expect totals(monitor) == (0, 1)
+}
