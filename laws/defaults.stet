@@ -4,6 +4,8 @@ part of proved
 // A value that a call could return, and the rules of its postcondition that hold of it.
 pub data Candidate { number: Int, truths: List<Int> }
 
+fn Candidate.meets(self, rule: Int) -> Bool { @truths.has(rule) }
+
 // No ledger is provided here, so this holds whatever other tasks do to the monitor meanwhile, such
 // as shutting the provider out while `pre` or the body runs.
 //
@@ -40,12 +42,15 @@ pub fn call_with_default_in_any_task(
   // The host is never handed a value that breaks the contract, even its own.
   claim if succeeds { contract.ensures.is_met(result.truths) }
 
+  // A postcondition can rely on the precondition, whatever value it's asked about.
+  claim if not contract.requires.is_met(pre_truths) { Candidate.meets never called }
+
   has_run = false
   monitor.call(
     contract,
     (),
     pre: (rule, _) => pre_truths.has(rule),
-    post: (rule, _, returned) => returned.truths.has(rule),
+    post: (rule, _, returned) => returned.meets(rule),
     body: _ => {
       has_run = true
       if failure is some(raised) { _ = raised.raise() }
@@ -91,7 +96,7 @@ pub fn call_with_default(
       contract,
       (),
       pre: (rule, _) => pre_truths.has(rule),
-      post: (rule, _, returned) => returned.truths.has(rule),
+      post: (rule, _, returned) => returned.meets(rule),
       body: _ => answer,
       default: default,
     )
