@@ -1,10 +1,7 @@
 # Notes
 
 ## Open questions about the spec
-- **What should a call do with a default that doesn't meet its postcondition?** The ticket on defaults
-  has every refused call return its default, but rule 4 forbids handing that one on. Rule 4 is taken
-  to win, so the call is refused, as if it had no default. Nobody is blamed and nothing is recorded,
-  since the provider didn't supply the value, and the client promised it nothing about defaults.
+None.
 
 ## Rules that must always hold
 1. Whoever supplied the offending value is blamed, and never the other party: the caller for a bad
@@ -30,6 +27,7 @@
     count toward the limit.
 15. A default never takes the place of the result or the failure of a body that ran.
 16. A call that returns its default has run no body.
+17. A postcondition is only ever evaluated with an argument that met the precondition.
 
 ## Other rules that a user would notice
 - A violation is an ordinary failure, and only a monitor records it. So a provider can catch the one
@@ -82,5 +80,5 @@
   refused, or returns its default. One that doesn't meet them fails with that violation.
 - Repeats don't count toward the limit. So a provider that misuses one callback in its source can give
   any number of bad items for that one violation, until an item is accepted. None is handed on.
-- A call that's refused on entry doesn't evaluate its precondition. So it returns a default that meets
-  the postcondition even if its argument is bad, and nobody is blamed.
+- A call with a default evaluates its precondition just as it would if the provider were admitted. So
+  that evaluator's checks are recorded, and the body runs if the provider is readmitted meanwhile.

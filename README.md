@@ -268,8 +268,8 @@ Only the call's own refusal is replaced. One that comes out of its body or an ev
 all other failures do. Returning a default runs no body, records nothing and readmits nobody.
 
 **A default has to meet the postcondition,** or the call is refused as if it had none, and nobody is
-blamed. It's only checked when it's needed. A call that's refused on entry skips `pre`, so the `post`
-of a call with a default mustn't assume that the argument is good.
+blamed. It's only checked when it's needed, and after the precondition, which the caller still owes.
+A call with no default that's refused on entry runs no evaluator.
 
 `default: none` means that there's no default. For an optional result that should default to none,
 write `default: some(none)`. For a function with no result, `default: ()` skips a refused call.
@@ -340,10 +340,12 @@ proofs use a stand-in that holds just one.
 - Whatever other tasks do, a call that succeeds returns its body's result if that ran, and otherwise
   its default. Either one meets the postcondition.
 - If a body fails, so does its call. A refusal or a failure of the body's own comes out unchanged.
-- For one task at a time, a call that would be refused returns its default if that meets the
-  postcondition, and is otherwise refused. Either way, nothing is recorded and nobody is readmitted.
-- For one task at a time, a default doesn't hide a broken promise. A call that wouldn't be refused
-  still fails with a violation if a condition is unmet, and records it once.
+- The postcondition is never evaluated if the precondition is unmet.
+- For one task at a time, a call with a good argument that would be refused returns its default if
+  that meets the postcondition, and is otherwise refused. Either way, nothing is recorded and nobody
+  is readmitted.
+- For one task at a time, a default doesn't hide a broken promise. A bad argument blames the caller,
+  even while the provider is shut out, and a bad result is still a violation. Each is recorded once.
 
 A default should never get anyone blamed, but that's only proved for a `post` that makes no checks.
 If `post` makes a monitored check that the default fails, the provider can be blamed for it, and that
@@ -357,9 +359,9 @@ with one sample type, so a violation inside a bare `E` isn't covered (see Object
 
 **These are only tested:**
 - monitored checks that are nested deeper, made by evaluators or made in several tasks at once; an
-  evaluator's made-up report; that a call that's refused on entry runs no evaluator, except `post` on
-  its default; that a monitored `check`, `pull` or method hands on its value unchanged; and that
-  monitors are kept apart;
+  evaluator's made-up report; that a call with no default that's refused on entry runs no evaluator;
+  that a monitored `check`, `pull` or method hands on its value unchanged; and that monitors are kept
+  apart;
 - that a default doesn't replace an evaluator's failure, and is returned if the provider is shut out
   while `pre` runs;
 - a checked iterator's `next` where generic code or a `for` loop calls it;

@@ -71,8 +71,13 @@ pub fn call_with_default(
   default: Candidate,
 ) -> Candidate {
   spec before = old world.ledger
-  spec is_refused = contract.place.supplier() is :provider and is_at_limit(before)
-  spec is_kept = contract.requires.is_met(pre_truths) and contract.ensures.is_met(answer.truths)
+  spec is_allowed = contract.requires.is_met(pre_truths)
+  spec is_refused = is_allowed and contract.place.supplier() is :provider and is_at_limit(before)
+  spec is_kept = is_allowed and contract.ensures.is_met(answer.truths)
+
+  claim if not is_allowed {
+    fails Violation(violation) and blames_caller(violation, monitor.parties, contract.place)
+  }
 
   claim if is_refused { identical(world, old world) }
   claim if is_refused {

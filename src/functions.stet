@@ -37,8 +37,8 @@ pub fn Function.call<Pre: Shown, Post: Shown, Argument, Result, E>(
 // `Function.call`, under this monitor.
 //
 // Where this call would be refused because the provider is shut out, it returns `default` instead,
-// if that meets the postcondition. So `post` may see an argument that `pre` hasn't. A refusal that
-// comes out of the body or an evaluator still passes through.
+// if that meets the postcondition. The caller still owes the precondition. A refusal that comes out
+// of the body or an evaluator still passes through.
 pub fn Monitor.call<Pre: Shown, Post: Shown, Argument, Result, E>(
   self,
   contract: Function<Pre, Post>,
@@ -76,15 +76,13 @@ fn Check.call<W: Watcher, Pre: Shown, Post: Shown, Argument, Result, E>(
   show_result: readonly fn(Result) -> Text?,
   take default: Result?,
 ) -> Result fails Violation | W.Failure | E {
-  @admit() catch refusal {
-    return @usable_default(contract.ensures, argument, post, default) else fail refusal
-  }
-
+  // A default is judged by `post`, which may rely on the precondition.
+  if default is none { @admit() }
   if @unmet_part(contract.requires, rule => pre(rule, argument)) is some(unmet) {
     fail @accuse(:precondition, unmet, Evidence { argument: show_argument(argument) })
   }
 
-  // The provider may have been shut out while `pre` ran.
+  // The provider may have been shut out while `pre` ran, or before that if there's a default.
   @admit() catch refusal {
     return @usable_default(contract.ensures, argument, post, default) else fail refusal
   }

@@ -119,20 +119,21 @@ test "a refusal that comes out of an evaluator passes on" {
   ) fails ShutOut { .. }
 }
 
-test "a call that's refused on entry returns its default, whatever its argument" {
-  monitor = Monitor(parties, limit: 0)
-  expect call(monitor, render, -1, must_not_run, default: 7) == 7
-  expect monitor.violations().is_empty()
+test "a default doesn't hide a bad argument, whether or not the provider is shut out" {
+  monitor = Monitor(parties, limit: each(0, 1))
+  expect call(monitor, render, -1, must_not_run, default: 7) fails Violation { culprit: "host", .. }
+  expect monitor.violations() is [Violation { culprit: "host", promise: :precondition, .. }]
 }
 
 test "a default that breaks the postcondition leaves the call refused, and blames nobody" {
   monitor = Monitor(parties, limit: 1)
 
-  // The first call is refused after its precondition, and the second on entry.
-  for _ in 0..2 {
+  // The provider is shut out during the first call, and before the second. Each `pre` finds one
+  // offense.
+  for calls in 1..=2 {
     expect outcome(() => render_after_bad_width(monitor, is_ready: true, default: -7))
       == "plugin is shut out at render"
-    expect totals(monitor) == (1, 0)
+    expect totals(monitor) == (calls, 0)
   }
 }
 
@@ -158,7 +159,7 @@ test "an evaluator that's judging a default can fail, but can't make a violation
     () => monitor.call(
       render,
       1,
-      pre: (_, _) => must_not_run() > 0,
+      pre: (_, _) => true,
       post: (_, _, _) => if is_busy { fail Busy {} } else { raise(not_found) > 0 },
       body: _ => must_not_run(),
       default: 7,

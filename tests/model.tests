@@ -212,7 +212,10 @@ fn Model.step(edit self, step: Step) fails Failure {
   match step.action {
     :check(rule) => @demand(rule, supplier, place, :value)
     :call(call, default) => {
-      if not @refuses(supplier) { @demand(call.pre, supplier.other(), place, :precondition) }
+      if default is not none or not @refuses(supplier) {
+        @demand(call.pre, supplier.other(), place, :precondition)
+      }
+
       if @refuses(supplier) and default is not none and @run(call.post, place) { return }
       @admit(supplier, place)
       _ = @run(call.body, place)
