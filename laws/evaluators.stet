@@ -13,6 +13,19 @@ fn Evaluator.holds(self, rule: Int) -> Bool fails Trouble {
   @truths.has(rule)
 }
 
+// The same, where a trap fails with `failure`, as a check that the evaluator made would.
+fn Evaluator.holds_or(self, rule: Int, failure: Failure) -> Bool fails Violation | Trouble {
+  if @traps.has(rule) { _ = failure.raise() }
+  @truths.has(rule)
+}
+
+// The failure is a violation whose culprit is the party in this role.
+spec fn accuses(failure: Failure?, parties: Parties, role: Role) -> Bool {
+  failure is some(:violation(violation))
+    and violation.role == role
+    and violation.culprit == if role is :provider { parties.provider } else { parties.client }
+}
+
 spec fn Evaluator.accepts(self, condition: Condition<Int>) -> Bool {
   not condition.needs_any(@traps, @truths) and condition.is_met(@truths)
 }
@@ -80,6 +93,30 @@ pub fn pull_with_traps(
       pulls += 1
       answer
     },
+  )
+}
+
+pub fn pull_with_failing_check(
+  edit cursor: Cursor<Int, Int, Int?>,
+  answer: Int?,
+  evaluator: Evaluator,
+  failure: Failure,
+) -> Failure? {
+  spec contract = old cursor.contract
+  spec is_blamed = accuses(result, old cursor.parties, contract.place.supplier())
+
+  // Later items are judged against this one just if its supplier wasn't blamed for it.
+  claim if answer is not none and old cursor.interruption is none {
+    cursor.seen.memory == if is_blamed { old cursor.seen.memory } else { answer }
+  }
+
+  failure_of(
+    () => _ = cursor.pull(
+      items: (rule, _, _) => evaluator.holds_or(rule, failure),
+      at_end: (rule, _) => evaluator.holds_or(rule, failure),
+      remember: keep_last,
+      source: () => answer,
+    )
   )
 }
 
