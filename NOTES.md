@@ -56,9 +56,10 @@ None.
   isn't.
 - An item that's rejected is dropped. It counts toward later positions, but isn't remembered.
   A source that fails gives no item, and isn't retried.
-- A sequence goes on after its evaluator fails. That item is dropped and counted too, but is
-  remembered, since it may be good. If it was in fact bad, nobody is blamed for it, and later items
-  are judged against it.
+- A sequence goes on after its evaluator fails. A violation that blames the supplier, by name and
+  role, rejects the item. After any other failure, even an unconfirmed report, it's dropped and counted
+  too, but is remembered. If it was in fact bad, nobody is blamed for it, and later items are judged
+  against it.
 - `at_end` is checked each time that the source says it has no more, and never if the consumer stops
   early. A pull after the end goes to the source, as it would unchecked.
 - After a violation stops a source, each pull that would blame the supplier for an item or the end

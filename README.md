@@ -88,9 +88,9 @@ another that blames someone else. If you don't trust that code, use a monitor (s
 
 ## Sequences
 Each pull calls the source once, and checks what it gave. A rule sees the item, how many came before
-it, and whatever `remember` kept of those. A rejected item isn't remembered. One whose evaluator
-failed is, so that its supplier isn't blamed for a gap, though it isn't handed on. So have an
-evaluator return false for a malformed item, and only fail if it can't tell.
+it, and whatever `remember` kept of those. An evaluator rejects an item by returning false, or by
+failing with a violation that blames the supplier, and that item isn't remembered. One whose evaluator
+failed in any other way is, so that its supplier isn't blamed for a gap, though it isn't handed on.
 ```stet
 import me/contracts { Parties, Place, Sequence, Violation, keep_last }
 
@@ -317,6 +317,8 @@ write `default: some(none)`. For a function with no result, `default: ()` skips 
 - If a condition needs a rule whose evaluator fails, the call fails, and no body runs after that. A
   rule that comes after the answer is known can't make it fail.
 - If a good item couldn't be checked, its supplier isn't blamed for that at the next pull.
+- In a pass that isn't interrupted, an item is remembered just if its pull doesn't blame its supplier,
+  whatever its evaluator fails with.
 
 **Monitors**, for one task at a time, with evaluators that neither fail nor make checks. The body or
 source in these proofs makes one monitored check, catches its violation, and then returns or fails

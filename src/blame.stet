@@ -153,6 +153,11 @@ pub data Violation {
   evidence: Evidence = Evidence {},
 }
 
+// The name matters too, since a violation may have come from a check between other parties.
+fn Violation.blames(self, parties: Parties, role: Role) -> Bool {
+  @role == role and @culprit == parties.name_of(role)
+}
+
 Violation is Shown {
   fn text(self) -> Text {
     claim is_one_plain_line(result)

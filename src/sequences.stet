@@ -52,8 +52,8 @@ pub fn keep_last<Item: Copy + Owned>(edit memory: Item?, item: Item) { memory = 
 // is dropped, and the next pull carries on after it. If a monitor has shut out the supplier,
 // `source` isn't called.
 //
-// If `items` fails, the item is dropped too, but `remember` is still given it. So to keep a
-// malformed item from `remember`, have `items` return false.
+// `items` rejects an item by returning false, or by failing with a violation that blames the
+// supplier. After any other failure the item is dropped too, but `remember` is still given it.
 //
 // A violation that stops the source may cost it an item. So until one is accepted, a pull that
 // would blame the supplier fails with that violation instead.
@@ -93,8 +93,10 @@ pub fn Cursor.pull<ItemRule: Shown, EndRule: Shown, Memory, W: Watcher, Item, E>
   unmet = check.unmet_part(@contract.items, rule => items(rule, item, @seen)) catch problem {
     @seen.count += 1
 
-    // It may be a good item, and if it were forgotten, its supplier could be blamed for the gap.
-    remember(edit @seen.memory, item)
+    // Unless the evaluator blames the supplier, it may be a good item, and if it were forgotten,
+    // the supplier could be blamed for the gap.
+    is_rejected = problem is Violation(found) and found.blames(@parties, @contract.place.supplier())
+    if not is_rejected { remember(edit @seen.memory, item) }
     fail problem
   }
 
