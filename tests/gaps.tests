@@ -6,7 +6,7 @@ import ./rendering { Busy, call, outcome, parties, raise, render }
 
 with Monitors = Ledgers()
 
-const no_id: Int? = none
+pub const no_id: Int? = none
 
 const ids = Sequence<Text, Text> {
   place: Place("ids"),
@@ -14,16 +14,16 @@ const ids = Sequence<Text, Text> {
   at_end: :rule("paired"),
 }
 
-const fetch = Function<Text, Text> {
+pub const fetch = Function<Text, Text> {
   place: ids.place.argument("fetch"),
   requires: :rule("allowed"),
   ensures: :rule("found"),
 }
 
-const not_found =
+pub const not_found =
   "host broke a promise to plugin at ids > argument fetch: postcondition found isn't met"
 
-const not_allowed =
+pub const not_allowed =
   "plugin broke a promise to host at ids > argument fetch: precondition allowed isn't met"
 
 fn gap_at(index: Int) -> Text {
@@ -37,9 +37,9 @@ fn follows(_rule: Text, id: Int, seen: Seen<Int?>) -> Bool {
 fn is_paired(_rule: Text, seen: Seen<Int?>) -> Bool { seen.count % 2 == 0 }
 
 // What happens in one pull. The evaluator fails on an item that's `unchecked`.
-type Pull = id(Int) | unchecked(Int) | end | bad_answer | bad_request | busy
+pub type Pull = id(Int) | unchecked(Int) | end | bad_answer | bad_request | busy
 
-fn Pull.answer(self) -> Int? fails Violation | Busy {
+pub fn Pull.answer(self) -> Int? fails Violation | Busy {
   fetch.call(
     parties,
     (),
@@ -97,9 +97,9 @@ test "a source's own failure excuses no gap" {
   expect outcomes([:id(1), :busy, :id(3)]) == ["1", "busy", gap_at(1)]
 }
 
-type Scripted { pulls: List<Pull>, at: Size = 0 }
+pub data Scripted { pulls: List<Pull>, at: Size = 0 }
 
-Scripted is Iterator {
+pub Scripted is Iterator {
   fn next(edit self) -> Int? fails Violation | Busy {
     @at += 1
     @pulls[@at - 1].answer()
