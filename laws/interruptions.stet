@@ -1,4 +1,5 @@
-// The harm that blame must never do over several calls of an object. The object may have any past.
+// The harm that blame must never do over several calls or pulls. The object or the cursor may have
+// any past.
 part of proved
 
 // Calls a method whose body counts its runs in the state, and then fails with `failure`, if any.
@@ -107,4 +108,44 @@ pub fn call_after_own_damage(
   }
 
   last.make(edit object)
+}
+
+// A pull whose source gives `answer`. `truths` are the rules that hold of that item or end.
+pub data Pull { answer: Answer, truths: List<Int> }
+
+fn Pull.make(self, edit cursor: Cursor<Int, Int>) -> Failure? {
+  var source = Source { answer: @answer, pulls: 0 }
+  failure_of(
+    () => _ = cursor.pull(
+      items: (rule, _, _) => @truths.has(rule),
+      at_end: (rule, _) => @truths.has(rule),
+      source: () => source.next(),
+    )
+  )
+}
+
+spec fn stopped_source(violation: Violation, first: Violation, pulls: [Pull]) -> Bool {
+  violation == first or any pull in pulls { pull.answer == :failure(:violation(violation)) }
+}
+
+// `violation` stops the source. Any number of pulls follow, which may end in any way, and this
+// returns how the end then failed.
+pub fn end_after_lost_item(
+  edit cursor: Cursor<Int, Int>,
+  violation: Violation,
+  between: [Pull],
+  end_truths: List<Int>,
+) -> Failure? {
+  spec contract = old cursor.contract
+  spec is_lost =
+    accuses(:violation(violation), old cursor.parties, contract.place.supplier().other())
+
+  // Nobody is accused anew over the end of a pass that the other party spoiled.
+  claim if is_lost and not contract.at_end.is_met(end_truths) {
+    result is some(:violation(repeated)) and stopped_source(repeated, violation, between)
+  }
+
+  _ = Pull { answer: :failure(:violation(violation)), truths: [] }.make(edit cursor)
+  for pull in between { _ = pull.make(edit cursor) }
+  Pull { answer: :end, truths: end_truths }.make(edit cursor)
 }
