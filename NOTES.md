@@ -65,6 +65,8 @@ None.
 - After a violation stops a source, each pull that would blame the supplier for an item or the end
   repeats the latest such violation instead, until an item is accepted. An end that's accepted, or an
   item whose evaluator fails, doesn't stop that.
+- After that, an unmet end repeats the latest violation that stopped the source and blames the other
+  party, by name and role. One that blames the supplier or a third party has no such effect.
 - A monitor confirms a violation only if one of its checks failed with an equal one, or repeated it,
   while that body, source or evaluator ran. The check may have been another task's. An evaluator's
   run covers all the rules of one condition.

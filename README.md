@@ -123,9 +123,10 @@ makes a checked one. It takes named functions, which can be `no_rules` and `keep
 
 A violation that stops a source, as when its callback gives a bad answer, may cost it an item. So the
 cursor keeps the latest one in `interruption`. Until an item is accepted, each pull that would blame
-the supplier for an item or the end fails with that violation instead. A checked iterator's `next`
-does the same, except where generic code calls it, as another checked iterator does. There its
-source's failures are a bare `E` (see Objects).
+the supplier for an item or the end fails with that violation instead. After that, and for the rest
+of the pass, an unmet end repeats the latest one that blamed the other party, if any did. A checked
+iterator's `next` does the same, except where generic code calls it, as another checked iterator
+does. There its source's failures are a bare `E` (see Objects).
 
 ## Objects
 `guard` takes over a state, which you can then read but only edit by a checked call. A postcondition
@@ -309,6 +310,8 @@ write `default: some(none)`. For a function with no result, `default: ()` skips 
   and even if their evaluators fail.
 - After a violation stops a source, every pull that finds a bad item or end fails with the latest
   such violation, until an item is accepted. That it outlasts a failed evaluator is only tested.
+- Once the other party's violation has stopped a source, a bad end only ever repeats a violation that
+  stopped that source, however many pulls come between.
 - Once a call has found an object sound, no earlier violation is repeated. Unless a new one stops a
   body, later calls that find it broken blame its supplier.
 - In a call with a callback that's handed a callback of its own, a broken promise always fails the

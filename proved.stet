@@ -111,7 +111,7 @@ pub fn start_sequence(
 ) -> Cursor<Int, Int, Int?> {
   claim result.contract == contract and result.parties == parties
   claim result.seen.count == 0 and result.seen.memory == memory
-  claim result.interruption is none
+  claim result.interruption is none and result.loss is none
 
   contract.start(parties, memory)
 }
@@ -126,7 +126,11 @@ pub fn pull_item(
 ) -> Int? {
   spec contract = old cursor.contract
   spec count = old cursor.seen.count
-  spec was_interrupted = old cursor.interruption is not none
+  spec repeated = if answer is none {
+    old cursor.interruption else old cursor.loss
+  } else {
+    old cursor.interruption
+  }
 
   claim pulls == old pulls + 1
   claim succeeds
@@ -138,14 +142,14 @@ pub fn pull_item(
 
   claim if succeeds { result == answer }
   claim if fails violation {
-    if was_interrupted {
-      violation == old cursor.interruption
+    if repeated is not none {
+      violation == repeated
     } else {
       blames_supplier(violation, cursor.parties, contract.place)
     }
   }
 
-  claim if not was_interrupted and fails violation {
+  claim if repeated is none and fails violation {
     if answer is none {
       reports(violation, contract.place, :end(count), contract.at_end, end_truths)
     } else {
@@ -158,6 +162,7 @@ pub fn pull_item(
   claim cursor.seen.memory
     == if succeeds and answer is not none { answer } else { old cursor.seen.memory }
 
+  claim cursor.loss == old cursor.loss
   claim cursor.interruption
     == if succeeds and answer is not none { none } else { old cursor.interruption }
 

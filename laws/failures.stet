@@ -70,6 +70,13 @@ pub fn pull_failing_source(
     :trouble(_) => cursor.interruption == old cursor.interruption
   }
 
+  claim cursor.loss
+    == if accuses(failure, cursor.parties, cursor.contract.place.supplier().other()) {
+      cursor.interruption
+    } else {
+      old cursor.loss
+    }
+
   failure_of(() => {
     _ = cursor.pull(
       items: (_, _, _) => false,

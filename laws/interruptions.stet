@@ -146,6 +146,16 @@ pub fn end_after_lost_item(
   }
 
   _ = Pull { answer: :failure(:violation(violation)), truths: [] }.make(edit cursor)
-  for pull in between { _ = pull.make(edit cursor) }
+  for at, pull in between {
+    invariant cursor.contract == contract
+    invariant cursor.interruption is not some(kept)
+      or stopped_source(kept, violation, between[..at])
+    invariant if is_lost {
+      cursor.loss is some(kept) and stopped_source(kept, violation, between[..at])
+    }
+
+    _ = pull.make(edit cursor)
+  }
+
   Pull { answer: :end, truths: end_truths }.make(edit cursor)
 }

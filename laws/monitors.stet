@@ -195,7 +195,7 @@ pub fn start_monitored(
   contract: Sequence<Int, Int>,
 ) -> Cursor<Int, Int, (), Monitor> {
   claim result.watcher == monitor and result.parties == monitor.parties
-  claim result.contract == contract and result.interruption is none
+  claim result.contract == contract and result.interruption is none and result.loss is none
 
   monitor.start(contract)
 }
@@ -214,6 +214,8 @@ pub fn pull_monitored(
   spec is_refused = contract.place.supplier() is :provider and is_at_limit(before)
   spec owed = if answer is none { contract.at_end } else { contract.items }
   spec has_bad_answer = not is_refused and source.failure is none and not owed.is_met(truths)
+  spec is_repeat =
+    old cursor.interruption is not none or (answer is none and old cursor.loss is not none)
 
   claim cursor.watcher == watcher
   claim is_refused == (result.outcome == :shut_out(watcher.parties.provider, contract.place))
@@ -226,13 +228,10 @@ pub fn pull_monitored(
     result.was_judged(failure, contract.place)
   }
 
-  claim result.was_recorded(
-    before,
-    world.ledger,
-    has_bad_answer and old cursor.interruption is none,
-  )
-  claim if is_on_record(old cursor.interruption, before) {
+  claim result.was_recorded(before, world.ledger, has_bad_answer and not is_repeat)
+  claim if is_on_record(old cursor.interruption, before) and is_on_record(old cursor.loss, before) {
     is_on_record(cursor.interruption, world.ledger)
+      and is_on_record(cursor.loss, world.ledger)
       and if result.outcome is :failed(:violation(violation)) {
         world.ledger.violations.has(violation)
       }

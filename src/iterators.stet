@@ -29,8 +29,8 @@ pub fn Cursor.over<ItemRule, EndRule, Memory, W: Watcher + NotAMonitor, Source: 
   take remember: fn(edit Memory, Source.Item),
   take show: fn(Source.Item) -> Text? = hidden,
 ) -> CheckedIterator<ItemRule, EndRule, Memory, Source> {
-  Cursor { contract, parties, seen, interruption, .. } = take self
-  cursor = Cursor { contract, parties, seen, interruption, watcher: Unmonitored {} }
+  Cursor { contract, parties, seen, interruption, loss, .. } = take self
+  cursor = Cursor { contract, parties, seen, interruption, loss, watcher: Unmonitored {} }
   CheckedIterator { source, cursor, items, at_end, remember, show }
 }
 
@@ -58,7 +58,7 @@ pub fn CheckedIterator.next<ItemRule, EndRule, Memory, Source: Iterator, E>(
 ) -> Source.Item? fails Violation | E {
   advance(edit self) catch problem {
     is_from_source = replace(edit @is_failure_from_source, false)
-    if is_from_source and problem is Violation(violation) { @cursor.interruption = violation }
+    if is_from_source and problem is Violation(violation) { @cursor.interrupt(violation) }
     fail problem
   }
 }

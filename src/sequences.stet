@@ -21,6 +21,8 @@ pub type Cursor<ItemRule, EndRule, Memory = (), W: Watcher = Unmonitored> {
   pub readonly seen: Seen<Memory>,
   // The latest violation that stopped the source, until an item is accepted.
   pub readonly interruption: Violation? = none,
+  // The latest of the other party's violations that stopped the source, for the rest of the pass.
+  internal loss: Violation? = none,
   internal watcher: W,
 }
 
@@ -56,7 +58,8 @@ pub fn keep_last<Item: Copy + Owned>(edit memory: Item?, item: Item) { memory = 
 // supplier. After any other failure the item is dropped too, but `remember` is still given it.
 //
 // A violation that stops the source may cost it an item. So until one is accepted, a pull that
-// would blame the supplier fails with that violation instead.
+// would blame the supplier fails with that violation instead. If it blames the other party, an
+// unmet end does so for the rest of the pass.
 pub fn Cursor.pull<ItemRule: Shown, EndRule: Shown, Memory, W: Watcher, Item, E>(
   edit self,
   items: readonly fn(
@@ -76,13 +79,13 @@ pub fn Cursor.pull<ItemRule: Shown, EndRule: Shown, Memory, W: Watcher, Item, E>
   check.admit()
   index = @seen.count
   answer = check.run(source) catch problem {
-    if problem is Violation(violation) { @interruption = violation }
+    if problem is Violation(violation) { @interrupt(violation) }
     fail problem
   }
 
   item = take answer else {
     if check.unmet_part(@contract.at_end, rule => at_end(rule, @seen)) is some(unmet) {
-      if @interruption is some(violation) { fail check.repeat(violation) }
+      if (@interruption else @loss) is some(violation) { fail check.repeat(violation) }
       fail check.accuse(:end(index), unmet, Evidence {})
     }
 
@@ -109,4 +112,9 @@ pub fn Cursor.pull<ItemRule: Shown, EndRule: Shown, Memory, W: Watcher, Item, E>
   if @interruption is not none { @interruption = none }  // Testing first is faster.
   remember(edit @seen.memory, item)
   item
+}
+
+fn Cursor.interrupt(edit self, violation: Violation) {
+  @interruption = violation
+  if violation.blames(@parties, @contract.place.supplier().other()) { @loss = violation }
 }

@@ -1,7 +1,7 @@
 // Who's blamed for a sequence's end, once a violation has cost its source an item.
-import contracts { Cursor, Ledgers, Monitor, Monitors, Place, Seen, Sequence, keep_last }
+import contracts { Cursor, Ledgers, Monitor, Monitors, Place, Seen, Sequence, Violation, keep_last }
 import ./gaps { Pull, Scripted, fetch, no_id, not_allowed, not_found }
-import ./rendering { call, outcome, parties, render }
+import ./rendering { call, outcome, parties, raise, render }
 
 with Monitors = Ledgers()
 
@@ -71,4 +71,23 @@ test "accepting an item ends the excuse that came from the plugin's own violatio
 test "accepting an item ends the excuse for items" {
   expect outcomes(Monitor(parties), [:id(1), :bad_answer, :id(4), :id(3)])
     == ["1", not_found, "4", "plugin broke a promise to host at ids: rising isn't met by item 2"]
+}
+
+test "the plugin's own violation is repeated at the end until an item is accepted, then the host's" {
+  expect outcomes(Monitor(parties), [:bad_answer, :bad_request, :end, :id(3), :end, :end])
+    == [not_found, not_allowed, not_allowed, "3", not_found, not_found]
+}
+
+test "the end repeats the latest violation that has the other party's name and role" {
+  latest = Violation { ..rendering.not_found, condition: "fresh" }
+  stranger = each(Violation { ..latest, culprit: "rival" }, Violation { ..latest, role: :provider })
+  var cursor = ids.start(parties, no_id)
+  for stop in [rendering.not_found, latest, stranger] {
+    expect cursor.pull(rises, is_complete, keep_last, () => raise(stop)) fails stop
+  }
+
+  // The pass goes on in a checked iterator.
+  var checked = cursor.over(Scripted { pulls: [:id(1), :end] }, rises, is_complete, keep_last)
+  expect checked.next() == 1
+  expect checked.next() fails Violation(latest)
 }

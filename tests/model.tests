@@ -230,18 +230,20 @@ fn Model.step(edit self, step: Step) fails Failure {
 }
 
 fn Model.pull_all(edit self, pulls: [Pull], supplier: Role, place: Place) fails Failure {
-  var count = 0, stopped_by: Violation? = none
+  var count = 0, stopped_by: Violation? = none, spoiled_by: Violation? = none
   in_turn(pulls, pull => {
     @admit(supplier, place)
     is_item = @run(pull.source, place) catch :violation(violation) {
       stopped_by = violation
+      if violation.role != supplier { spoiled_by = violation }
       fail Failure.violation(violation)
     }
 
     promise: Promise = if is_item { :item(count) } else { :end(count) }
     if is_item { count += 1 }
+    repeated = if is_item { stopped_by } else { stopped_by else spoiled_by }
     if not @run(pull.rule, place) {
-      @raise(stopped_by else report(supplier, place, promise), is_new: stopped_by is none)
+      @raise(repeated else report(supplier, place, promise), is_new: repeated is none)
     }
 
     if is_item { stopped_by = none }
