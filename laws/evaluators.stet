@@ -1,8 +1,7 @@
 // The laws of calls whose evaluator fails. A rule that can't be evaluated is never taken to be met,
 // so nothing that's unchecked is run or handed on.
 //
-// A claim can't name a failure that `unmet_part` passes on, so it's tests/evaluators.tests that
-// shows that it comes out unchanged.
+// It's tests/evaluators.tests that shows that the failure comes out of each call unchanged.
 part of proved
 
 // Evaluating one of `traps` fails. Of the other rules, `truths` are those that hold.

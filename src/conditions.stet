@@ -32,6 +32,11 @@ pub fn Condition.unmet_part<Rule, E>(
   from self
   claim if self is :always { succeeds and result is none }
 
+  // It only fails as the evaluator does.
+  claim if fails problem {
+    any rule: Rule { holds(rule) fails raised and identical(raised, problem) }
+  }
+
   // If evaluating any of `traps` would fail, this fails just when one of them is needed.
   claim every truths: List<Rule>, traps: List<Rule> {
     if (every rule: Rule {
