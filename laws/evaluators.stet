@@ -104,6 +104,30 @@ pub fn pull_with_failing_check(
   spec contract = old cursor.contract
   spec is_blamed = accuses(result, old cursor.parties, contract.place.supplier())
 
+  spec repeated = if answer is none {
+    old cursor.interruption else old cursor.loss
+  } else {
+    old cursor.interruption
+  }
+
+  spec owed = if answer is none { contract.at_end } else { contract.items }
+  spec does_check_fail = owed.needs_any(evaluator.traps, evaluator.truths)
+  spec is_against_supplier = accuses(failure, old cursor.parties, contract.place.supplier())
+
+  // The supplier of an interrupted pass is never accused anew, and no other failure is hidden.
+  claim if repeated is some(violation) and is_blamed { result == :violation(violation) }
+  claim if does_check_fail {
+    if repeated is some(violation) and is_against_supplier {
+      result == :violation(violation)
+    } else {
+      result == failure
+    }
+  }
+
+  claim if does_check_fail and answer is not none {
+    cursor.seen.memory == if is_against_supplier { old cursor.seen.memory } else { answer }
+  }
+
   // Later items are judged against this one just if its supplier wasn't blamed for it.
   claim if answer is not none and old cursor.interruption is none {
     cursor.seen.memory == if is_blamed { old cursor.seen.memory } else { answer }
@@ -188,5 +212,42 @@ pub fn call_method_with_traps(
     pre: (rule, _, _) => pre.holds(rule),
     post: (rule, _) => post.holds(rule),
     body: (edit state, _) => state += 1,
+  )
+}
+
+pub fn enter_with_failing_check(
+  edit object: Guarded<Int, Int>,
+  name: Str,
+  sound: Evaluator,
+  failure: Failure,
+) -> Failure? {
+  spec contract = old object.contract
+  spec is_blamed = accuses(result, old object.parties, contract.place.supplier())
+  spec does_check_fail = contract.invariant.needs_any(sound.traps, sound.truths)
+  spec is_against_supplier = accuses(failure, old object.parties, contract.place.supplier())
+
+  // The supplier of an interrupted object is never accused anew, and no other failure is hidden.
+  claim if old object.interruption is some(violation) and is_blamed {
+    result == :violation(violation)
+  }
+
+  claim if does_check_fail {
+    if old object.interruption is some(violation) and is_against_supplier {
+      result == :violation(violation)
+    } else {
+      result == failure
+    }
+  }
+
+  // So the same goes for the next call.
+  claim if does_check_fail { identical(object, old object) }
+
+  failure_of(
+    () => object.call(
+      Method { name },
+      (),
+      (rule, _) => sound.holds_or(rule, failure),
+      (edit _, _) => {},
+    )
   )
 }

@@ -167,6 +167,7 @@ data Model {
   record: List<Violation> = [],
   admitted_at: Size = 0,           // The record's size at the last readmission.
   failures: List<Violation> = [],  // Each violation that any check has failed with.
+  excused: List<Role> = [],        // Whom each evaluator that's running excuses.
 }
 
 fn Model.is_shut_out(self) -> Bool {
@@ -180,7 +181,7 @@ fn Model.admit(self, supplier: Role, place: Place) fails Failure {
 }
 
 fn Model.raise(edit self, violation: Violation, is_new: Bool = true) fails Failure {
-  if is_new { @record.push(violation) }
+  if is_new and not @excused.has(violation.role) { @record.push(violation) }
   @failures.push(violation)
   fail :violation(violation)
 }
@@ -200,6 +201,20 @@ fn Model.run(edit self, code: Code, place: Place) -> Bool fails Failure {
   }
 
   code.ending is not :no
+}
+
+// Runs an evaluator that excuses `role`, and returns false if an excused violation comes out.
+fn Model.run_excusing(edit self, rule: Code, place: Place, role: Role) -> Bool fails Failure {
+  @excused.push(role)
+  var failure: Failure? = none
+  is_met = @run(rule, place) catch problem {
+    if problem is not :violation(violation) or violation.role != role { failure = problem }
+    false
+  }
+
+  _ = @excused.pop()
+  if failure is some(problem) { fail problem }
+  is_met
 }
 
 fn Model.demand(edit self, rule: Code, role: Role, place: Place, promise: Promise) fails Failure {
@@ -242,8 +257,10 @@ fn Model.pull_all(edit self, pulls: [Pull], supplier: Role, place: Place) fails 
     promise: Promise = if is_item { :item(count) } else { :end(count) }
     if is_item { count += 1 }
     repeated = if is_item { stopped_by } else { stopped_by else spoiled_by }
-    if not @run(pull.rule, place) {
-      @raise(repeated else report(supplier, place, promise), is_new: repeated is none)
+    if repeated is some(violation) {
+      if not @run_excusing(pull.rule, place, supplier) { @raise(violation, is_new: false) }
+    } else {
+      @demand(pull.rule, supplier, place, promise)
     }
 
     if is_item { stopped_by = none }
@@ -254,9 +271,11 @@ fn Model.call_all(edit self, calls: [MethodCall], supplier: Role, place: Place) 
   var was_reported = false, stopped_by: Violation? = none
   in_turn(calls, method => {
     @admit(supplier, place)
-    if not @run(method.entry, place) {
+    if stopped_by is some(violation) {
+      if not @run_excusing(method.entry, place, supplier) { @raise(violation, is_new: false) }
+    } else if not @run(method.entry, place) {
       is_new = not replace(edit was_reported, true)
-      @raise(stopped_by else report(supplier, place, :invariant_on_entry), is_new)
+      @raise(report(supplier, place, :invariant_on_entry), is_new)
     }
 
     was_reported = false
