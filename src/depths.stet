@@ -1,0 +1,34 @@
+// A small number that code inherits from its callers, and passes on to the tasks that it starts.
+// It's how a check learns which evaluator it's running in.
+//
+// The number is how many calls of `descend` are under way, which `max_depth` counts for each task.
+// A port won't do, since a closure doesn't see the `with` of the function that it's passed to. A
+// `serving.Note` would, but then every program would have to trust this package with all its
+// rights.
+
+pub const deepest = 64
+
+pub type Depth = Int where 0 <= it <= deepest
+
+pub fn current() -> Depth {
+  for depth in 0..deepest {
+    has_room = descend(deepest - depth, () => true) catch TooDeep { false }
+    if has_room { return depth }
+  }
+
+  deepest
+}
+
+// Runs `code` at `depth`, which can't be less than the current one.
+pub fn run_at<E>(depth: Depth, code: fn() -> Bool fails E) -> Bool fails E {
+  levels = depth - current()
+  if levels == 0 { return code() }
+  descend(levels, code) catch TooDeep { panic("there's room for every Depth") }
+}
+
+fn descend<E>(levels: Int, code: fn() -> Bool fails E) -> Bool fails TooDeep | E {
+  require levels >= 1
+  max_depth deepest
+
+  if levels == 1 { code() } else { descend(levels - 1, code) }
+}
