@@ -1,7 +1,11 @@
 # Notes
 
 ## Open questions about the spec
-None.
+- **Should an interrupted object or sequence excuse what another monitor finds?** The ticket on five
+  faults excuses any violation with the supplier's name and role. But a plugin could then hide every
+  offense from its host's monitor, by making it inside the evaluator of an object of its own. Rule 12
+  is taken to win, so only the object's or the sequence's own monitor leaves a violation unrecorded. One
+  that has no monitor still repeats its interruption, but its evaluator's monitored checks are recorded.
 
 ## Rules that must always hold
 1. Whoever supplied the offending value is blamed, and never the other party: the caller for a bad
@@ -15,12 +19,13 @@ None.
 8. A violation keeps its whole report on the way out through a function, a method or a sequence,
    unless it's hidden in a bare `fails E` (see below), or a monitor can't confirm it.
 9. If the other party's broken promise interrupts my method, I'm not blamed for the state that it
-   left, however many calls follow. Rule 8's exceptions apply here too.
+   left, however many calls follow, even by a check that the invariant's evaluator makes. Rule 8's
+   exceptions apply here too.
 10. If I break my own invariant, I'm blamed, whatever violations the object came through earlier.
 11. A printed violation, unconfirmed report or refusal is one line, whatever text either party
     supplies.
 12. Each offense that my monitor finds is recorded exactly once, whoever catches it, and nothing else
-    is recorded.
+    is recorded. A violation that's excused is no offense.
 13. Every violation that a monitored check fails with is one that my monitor itself found. One that's
     hidden in a bare `fails E` is an ordinary failure, and isn't covered.
 14. No monitored call or pull starts a shut-out provider's code, and the client's violations never
@@ -34,8 +39,8 @@ None.
   that a callback gave it, and carry on. With no monitor, it can also fail with a report of its own
   that blames the client. The bad value still gets no further.
 - A failure of a body, a source or an evaluator passes through unchanged, and blames nobody, unless
-  it's a violation that a monitor can't confirm. No postcondition is checked after a body fails. A
-  panic isn't caught.
+  it's a violation that's excused, or that a monitor can't confirm. No postcondition is checked after a
+  body fails. A panic isn't caught.
 - A method that fails still owes the invariant at once, and breaking it is reported in place of that
   failure. But if the failure was itself a violation, that's the one reported. If the invariant's
   evaluator fails too, its failure comes out in place of the method's.
@@ -67,6 +72,8 @@ None.
   item whose evaluator fails, doesn't stop that.
 - After that, an unmet end repeats the latest violation that stopped the source and blames the other
   party, by name and role. One that blames the supplier or a third party has no such effect.
+- An evaluator's checks include those in the bodies that it calls and the tasks that it starts. One
+  whose violation is excused still fails with it, and the checks that it passes through confirm it.
 - A monitor confirms a violation only if one of its checks failed with an equal one, or repeated it,
   while that body, source or evaluator ran. The check may have been another task's. An evaluator's
   run covers all the rules of one condition.

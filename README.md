@@ -173,6 +173,11 @@ gives a bad answer. The object then keeps that violation in `interruption`. Each
 the invariant unmet fails with it again, and the first to find the invariant met forgets it. An object
 that was broken in any other way blames its supplier.
 
+An evaluator may make checks of its own. Wherever an unmet condition would repeat an interruption, in
+an object or a sequence, a violation that those checks find against its supplier is *excused*. It has
+to have the supplier's name and role. If it comes out of the evaluator, the interruption is repeated in
+its place, and the object's or the sequence's monitor doesn't record it, caught or not.
+
 In a generic wrapper, declare a callback as `fn() fails Violation | E`, since a violation can't be
 recognized inside a bare `E`. The invariant that it interrupted would be reported in its place, then
 and at later calls. Nothing is rolled back, so after a call fails, `state` and `into_state` may give

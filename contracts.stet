@@ -6,10 +6,11 @@
 pub module
 
 part src/conditions, src/blame, src/values, src/functions, src/sequences, src/iterators, src/objects
-part src/watchers, src/monitors, src/ledgers
+part src/watchers, src/monitors, src/ledgers, src/excuses
 
 import json { Json }
 import tasks
+import ./src/depths
 
 // Contracts, their parties and reports can be saved or sent.
 pub Parties is Json

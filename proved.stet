@@ -11,7 +11,7 @@ part laws/monitors, laws/defaults
 
 import tasks
 import ./contracts {
-  CheckedIterator, Condition, Cursor, Evidence, Function, Guarded, Ledger, Method, Monitor,
+  CheckedIterator, Condition, Cursor, Evidence, Excuse, Function, Guarded, Ledger, Method, Monitor,
   Monitors, NoRule, Object, Parties, Place, Promise, Role, Seen, Sequence, ShutOut, Tally,
   Unconfirmed, Value, Violation, keep_last, snapshot,
 }

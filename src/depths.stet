@@ -8,9 +8,7 @@
 
 pub const deepest = 64
 
-pub type Depth = Int where 0 <= it <= deepest
-
-pub fn current() -> Depth {
+pub fn current() -> Int {
   for depth in 0..deepest {
     has_room = descend(deepest - depth, () => true) catch TooDeep { false }
     if has_room { return depth }
@@ -19,11 +17,11 @@ pub fn current() -> Depth {
   deepest
 }
 
-// Runs `code` at `depth`, which can't be less than the current one.
-pub fn run_at<E>(depth: Depth, code: fn() -> Bool fails E) -> Bool fails E {
+// Runs `code` at `depth`, which has to be from the current one to `deepest`.
+pub fn run_at<E>(depth: Int, code: fn() -> Bool fails E) -> Bool fails E {
   levels = depth - current()
   if levels == 0 { return code() }
-  descend(levels, code) catch TooDeep { panic("there's room for every Depth") }
+  descend(levels, code) catch TooDeep { panic("there's no such depth") }
 }
 
 fn descend<E>(levels: Int, code: fn() -> Bool fails E) -> Bool fails TooDeep | E {

@@ -8,7 +8,7 @@ part of contracts
 pub locked port Monitors = Ledgers
 
 // A ledger for each monitor. Only a Monitor has the key to one.
-pub port type Ledgers { by_key: Map<tasks.Notify, Ledger> = Map() }
+pub port type Ledgers { by_key: Map<tasks.Notify, Ledger> = Map(), excuses: Excuses = Excuses {} }
 
 pub fn Ledgers.new() -> Ledgers { Ledgers {} }
 
@@ -101,4 +101,14 @@ internal fn Ledgers.has_failed_with(
 internal fn Ledgers.readmit(edit self, key: tasks.Notify) fails UnknownMonitor {
   edit ledger = @by_key.get(key) else fail UnknownMonitor {}
   ledger.readmit()
+}
+
+internal fn Ledgers.begin_excuse(edit self, outer: Int, excuse: Excuse) -> Int uses tasks {
+  @excuses.begin(outer, excuse)
+}
+
+internal fn Ledgers.end_excuse(edit self, depth: Int) uses tasks { @excuses.end(depth) }
+
+internal fn Ledgers.has_excuse(self, depth: Int, excuse: Excuse) -> Bool uses tasks {
+  @excuses.at(depth) is some(in_force) and in_force.has(excuse)
 }

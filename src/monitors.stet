@@ -69,6 +69,12 @@ fn out_of_scope() -> never {
   panic("a monitor was used outside the `with Monitors` that it was made in")
 }
 
+fn Monitor.begin_excuse(self, role: Role) -> Int as Monitoring {
+  Monitors.begin_excuse(depths.current(), Excuse { key: @key, role })
+}
+
+fn end_excuse(depth: Int) as Monitoring { Monitors.end_excuse(depth) }
+
 pub Monitor is Watcher {
   keeps_record = true
 
@@ -79,11 +85,27 @@ pub Monitor is Watcher {
   }
 
   fn record(self, violation: Violation) as Monitoring uses Monitors {
-    Monitors.record(@key, violation) catch _ { out_of_scope() }
+    if Monitors.has_excuse(depths.current(), Excuse { key: @key, role: violation.role }) {
+      // The checks that it passes through still have to confirm it.
+      Monitors.note_failure(@key, violation) catch _ { out_of_scope() }
+    } else {
+      Monitors.record(@key, violation) catch _ { out_of_scope() }
+    }
   }
 
   fn note_repeat(self, violation: Violation) as Monitoring uses Monitors {
     Monitors.note_failure(@key, violation) catch _ { out_of_scope() }
+  }
+
+  fn excusing<E>(self, role: Role, evaluate: fn() -> Bool fails E) -> Bool fails E uses Monitors {
+    depth = @begin_excuse(role)
+    is_met = depths.run_at(depth, evaluate) catch problem {
+      end_excuse(depth)
+      fail problem
+    }
+
+    end_excuse(depth)
+    is_met
   }
 
   fn now(self) -> Int uses Monitors { @tally().clock }

@@ -87,8 +87,8 @@ pub fn snapshot<State: Copy>(state: State) -> State { state }
 // might panic, or blame the wrong party.
 //
 // Nothing is rolled back, and an object that's left broken refuses further calls. If a violation
-// stopped the body that left it so, they fail with that violation. Otherwise they blame its
-// supplier.
+// stopped the body that left it so, they fail with that violation, even if `sound` finds the damage
+// by a check of its own. Otherwise they blame its supplier.
 pub fn Guarded.call<Invariant: Shown, State, W: Watcher, Pre: Shown, Post: Shown, Argument, Before: Owned, Result: Owned, E>(
   edit self,
   method: Method<Pre, Post>,
@@ -170,8 +170,12 @@ fn Guarded.check_invariant<Invariant: Shown, State, W: Watcher, E>(
   show: readonly fn(State) -> Text?,
 ) fails Violation | W.Failure | E {
   check = @check(method_name)
-  unmet = check.unmet_part(@contract.invariant, rule => holds(rule, @state)) else return
-  if @interruption is some(violation) { fail check.repeat(violation) }
+  unmet = match check.judge(@contract.invariant, @interruption, rule => holds(rule, @state)) {
+    :met => return
+    :repeats(violation) => fail check.repeat(violation)
+    :unmet(part) => part
+  }
+
   evidence = Evidence { state: show(@state) }
   if @is_damage_recorded {
     fail check.repeat(blame(@parties, check.place(), promise, unmet, evidence))

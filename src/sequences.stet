@@ -84,16 +84,19 @@ pub fn Cursor.pull<ItemRule: Shown, EndRule: Shown, Memory, W: Watcher, Item, E>
   }
 
   item = take answer else {
-    if check.unmet_part(@contract.at_end, rule => at_end(rule, @seen)) is some(unmet) {
-      if (@interruption else @loss) is some(violation) { fail check.repeat(violation) }
-      fail check.accuse(:end(index), unmet, Evidence {})
+    match check.judge(@contract.at_end, @interruption else @loss, rule => at_end(rule, @seen)) {
+      :met => return none
+      :repeats(violation) => fail check.repeat(violation)
+      :unmet(part) => fail check.accuse(:end(index), part, Evidence {})
     }
-
-    return none
   }
 
   // The item counts however its check ends, so that later ones are given their true positions.
-  unmet = check.unmet_part(@contract.items, rule => items(rule, item, @seen)) catch problem {
+  finding = check.judge(
+    @contract.items,
+    @interruption,
+    rule => items(rule, item, @seen),
+  ) catch problem {
     @seen.count += 1
 
     // Unless the evaluator blames the supplier, it may be a good item, and if it were forgotten,
@@ -104,9 +107,10 @@ pub fn Cursor.pull<ItemRule: Shown, EndRule: Shown, Memory, W: Watcher, Item, E>
   }
 
   @seen.count += 1
-  if unmet is some(part) {
-    if @interruption is some(violation) { fail check.repeat(violation) }
-    fail check.accuse(:item(index), part, Evidence { value: show(item) })
+  match finding {
+    :met => {}
+    :repeats(violation) => fail check.repeat(violation)
+    :unmet(part) => fail check.accuse(:item(index), part, Evidence { value: show(item) })
   }
 
   if @interruption is not none { @interruption = none }  // Testing first is faster.

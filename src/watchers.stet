@@ -9,11 +9,14 @@ trait Watcher: Copy + Owned {
   // Fails if the code that's supplied at `contract_place` mustn't be started.
   admit(self, contract_place: Place, place: pure fn() -> Place) fails Self.Failure
 
-  // A check is about to fail with this violation, which is a new offense.
+  // A check is about to fail with this violation, which is a new offense unless it's excused.
   record(self, violation: Violation)
 
   // A check is about to fail with this violation, for an offense that was already reported.
   note_repeat(self, violation: Violation)
+
+  // Runs `evaluate`. What this watcher's checks find against `role` inside it is no offense.
+  excusing<E>(self, role: Role, evaluate: fn() -> Bool fails E) -> Bool fails E
 
   now(self) -> Int
 
@@ -32,6 +35,7 @@ pub Unmonitored is Watcher {
   fn admit(self, _contract_place: Place, _place: pure fn() -> Place) fails nothing {}
   fn record(self, _violation: Violation) {}
   fn note_repeat(self, _violation: Violation) {}
+  fn excusing<E>(self, _role: Role, evaluate: fn() -> Bool fails E) -> Bool fails E { evaluate() }
   fn now(self) -> Int { 0 }
   fn confirm(self, _report: Violation, _since: Int, _place: pure fn() -> Place) fails nothing {}
 }
@@ -84,4 +88,37 @@ fn Check.unmet_part<W: Watcher, Rule, E>(
   from condition
 
   @run(() => condition.unmet_part(holds))
+}
+
+// Evaluates a condition for which the supplier can't be blamed, even by the evaluator's own checks.
+// If one of their violations against the supplier comes out, the condition is unmet.
+fn Check.is_met_excusing_supplier<W: Watcher, Rule, E>(
+  self,
+  condition: Condition<Rule>,
+  holds: readonly fn(Rule) -> Bool fails Violation | W.Failure | E allowing Monitoring,
+) -> Bool fails Violation | W.Failure | E {
+  supplier = @contract_place.supplier()
+  @run(() => @watcher.excusing(supplier, () => condition.unmet_part(holds) is none)) catch problem {
+    if problem is Violation(found) and found.blames(@parties, supplier) { return false }
+    fail problem
+  }
+}
+
+// What became of a condition that an object's or a sequence's supplier owes.
+type Finding<Rule> = met | unmet(read Condition<Rule>) | repeats(read Violation)
+
+// `interruption` is the violation that's repeated if the condition is unmet, if there is one.
+fn Check.judge<W: Watcher, Rule, E>(
+  self,
+  condition: Condition<Rule>,
+  interruption: Violation?,
+  holds: readonly fn(Rule) -> Bool fails Violation | W.Failure | E allowing Monitoring,
+) -> Finding<Rule> fails Violation | W.Failure | E {
+  from condition, interruption
+
+  if interruption is some(violation) {
+    return if @is_met_excusing_supplier(condition, holds) { :met } else { :repeats(violation) }
+  }
+
+  if @unmet_part(condition, holds) is some(part) { :unmet(part) } else { :met }
 }
