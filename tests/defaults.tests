@@ -217,3 +217,69 @@ test "a call with a default blames its caller for a bad argument, and doesn't ju
   expect outcome(() => pick_from(monitor, [], default: none)) == "plugin is shut out at pick"
   expect totals(monitor) == (0, 1)
 }
+
+// The postcondition's evaluator checks the result against a contract of its own.
+fn render_width(monitor: Monitor, answer: Int, default: Int, does_catch: Bool = false) -> Int {
+  width = Value<Text> { place: render.place.result("width"), meets: :rule("positive") }
+  monitor.call(
+    render,
+    1,
+    pre: (_, _) => true,
+    post: (_, _, columns) => {
+      _ = monitor.check(width, columns, (_, n) => n > 0) catch problem {
+        if not does_catch { fail problem }
+      }
+
+      true
+    },
+    body: _ => answer,
+    default: default,
+  )
+}
+
+test "a check that a default fails doesn't blame the provider, caught or not" {
+  monitor = Monitor(parties, limit: 1)
+  expect [5, -1, 5, 5].map(answer => outcome(() => render_width(monitor, answer, default: 0))) == [
+    "5",
+    "plugin broke a promise to host at render > result width: positive isn't met",
+    "plugin is shut out at render",
+    "plugin is shut out at render",
+  ]
+
+  expect render_width(monitor, 5, default: 7) == 7
+  expect render_width(monitor, 5, default: 0, does_catch: true) == 0
+  expect totals(monitor) == (1, 0)
+}
+
+// The postcondition's evaluator gives the result to the host's callback, which answers `points`.
+fn pick_and_score(monitor: Monitor, default: Int, points: Int) -> Int {
+  pick = Function<NoRule, Text> { place: Place("pick"), ensures: :rule("scores") }
+  score = Function<Text, Text> {
+    place: pick.place.argument("score"),
+    requires: :rule("was_offered"),
+    ensures: :rule("positive"),
+  }
+
+  monitor.call(
+    pick,
+    [1, 2],
+    post: (_, offers, picked) => {
+      monitor.call(score, picked, (_, n) => offers.has(n), (_, _, n) => n > 0, _ => points) > 0
+    },
+    body: _ => must_not_run(),
+    default: default,
+  )
+}
+
+test "a callback that's given a default blames the host for its answer, and the plugin for nothing" {
+  monitor = Monitor(parties, limit: 0)
+  expect outcome(() => pick_and_score(monitor, default: 7, points: 1))
+    == "plugin is shut out at pick"
+  expect pick_and_score(monitor, default: 2, points: 1) == 2
+  expect monitor.violations().is_empty()
+
+  bad_score =
+    "host broke a promise to plugin at pick > argument score: postcondition positive isn't met"
+  expect outcome(() => pick_and_score(monitor, default: 2, points: -1)) == bad_score
+  expect monitor.violations().map(violation => "{violation}") == [bad_score]
+}
