@@ -103,6 +103,19 @@ fn Code.run(self, monitor: Monitor) -> Bool fails Violation | Unconfirmed | Shut
   }
 }
 
+// Whatever the model says, judging a default never adds to the provider's total.
+fn Code.run_on_default(self, monitor: Monitor) -> Bool
+    fails Violation | Unconfirmed | ShutOut | Busy {
+  total = monitor.total(:provider)
+  is_met = @run(monitor) catch problem {
+    expect monitor.total(:provider) == total
+    fail problem
+  }
+
+  expect monitor.total(:provider) == total
+  is_met
+}
+
 fn Step.run(self, monitor: Monitor) fails Violation | Unconfirmed | ShutOut | Busy {
   place = place_of(@supplier)
   match @action {
@@ -114,7 +127,11 @@ fn Step.run(self, monitor: Monitor) fails Violation | Unconfirmed | ShutOut | Bu
         Function<Text, Text> { place, requires: :rule("good"), ensures: :rule("good") },
         (),
         pre: (_, _) => call.pre.run(monitor),
-        post: (_, _, _) => call.post.run(monitor),
+        post: (_, _, judged) => if judged is :from_default {
+          call.post.run_on_default(monitor)
+        } else {
+          call.post.run(monitor)
+        },
         body: _ => {
           has_run = true
           _ = call.body.run(monitor)
@@ -231,7 +248,10 @@ fn Model.step(edit self, step: Step) fails Failure {
         @demand(call.pre, supplier.other(), place, :precondition)
       }
 
-      if @refuses(supplier) and default is not none and @run(call.post, place) { return }
+      if @refuses(supplier) and default is not none {
+        if @run_excusing(call.post, place, :provider) { return }
+      }
+
       @admit(supplier, place)
       _ = @run(call.body, place)
       @demand(call.post, supplier, place, :postcondition)
