@@ -33,6 +33,7 @@
 15. A default never takes the place of the result or the failure of a body that ran.
 16. A call that returns its default has run no body.
 17. A postcondition is only ever evaluated with an argument that met the precondition.
+18. Judging a default never adds to the provider's total.
 
 ## Other rules that a user would notice
 - A violation is an ordinary failure, and only a monitor records it. So a provider can catch the one

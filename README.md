@@ -277,6 +277,10 @@ all other failures do. Returning a default runs no body, records nothing and rea
 blamed. It's only checked when it's needed, and after the precondition, which the caller still owes.
 A call with no default that's refused on entry runs no evaluator.
 
+While a default is judged, what `post`'s checks find against the provider under this monitor is
+excused, and so isn't recorded. If that comes out of `post`, the call is refused. If `post` catches it,
+its answer stands.
+
 `default: none` means that there's no default. For an optional result that should default to none,
 write `default: some(none)`. For a function with no result, `default: ()` skips a refused call.
 
@@ -356,10 +360,6 @@ proofs use a stand-in that holds just one.
   is readmitted.
 - For one task at a time, a default doesn't hide a broken promise. A bad argument blames the caller,
   even while the provider is shut out, and a bad result is still a violation. Each is recorded once.
-
-A default should never get anyone blamed, but that's only proved for a `post` that makes no checks.
-If `post` makes a monitored check that the default fails, the provider can be blamed for it, and that
-goes on its record. This is a known bug (see REVIEWS.md).
 
 **Where the proofs stop.** They're in proved.stet and laws/, and on the functions of src/. They cover
 every contract, whichever of its rules hold, for calls that return. They're checked with Ints for

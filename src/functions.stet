@@ -112,6 +112,6 @@ fn Check.usable_default<W: Watcher, Post, Argument, Result, E>(
   from default
 
   value = try take default
-  if @unmet_part(ensures, rule => post(rule, argument, value)) is not none { return none }
+  if not @is_met_excusing_supplier(ensures, rule => post(rule, argument, value)) { return none }
   some(value)
 }
