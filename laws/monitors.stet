@@ -22,7 +22,7 @@ Unshared is Monitors {
   // No evaluator in these laws makes a check, so none is excused.
   fn begin_excuse(edit self, outer: Int, _excuse: Excuse) -> Int { outer }
   fn end_excuse(edit self, _depth: Int) {}
-  fn has_excuse(self, _depth: Int, _excuse: Excuse) -> Bool { false }
+  fn has_excuse(self, _excuse: Excuse) -> Bool { false }
 }
 
 spec fn is_at_limit(ledger: Ledger) -> Bool {

@@ -17,7 +17,9 @@ type Level {
 // Returns the depth at which to run an evaluator that has this excuse, and those of `outer`.
 fn Excuses.begin(edit self, outer: Int, excuse: Excuse) -> Int {
   var wanted = Set.of([excuse])
-  if @at(outer) is some(inherited) { wanted.add_all(inherited) }
+
+  // From the deepest level it can only stay there, where those already are.
+  if outer < depths.deepest and @at(outer) is some(inherited) { wanted.add_all(inherited) }
   depth = @depth_for(wanted, outer)
   if @at(depth) is none { @by_depth[depth] = Level {} }
   edit level = @by_depth[depth]
@@ -41,6 +43,12 @@ fn Excuses.end(edit self, depth: Int) {
   unit = tasks.current_unit()
   running[unit] -= 1
   if running[unit] == 0 { _ = running.swap_remove(unit) }
+  if running.is_empty() { _ = @by_depth.swap_remove(depth) }
+}
+
+// Whether the calling task has this excuse. Finding its depth takes longer than the rest.
+fn Excuses.has(self, excuse: Excuse) -> Bool {
+  not @by_depth.is_empty() and @at(depths.current()) is some(in_force) and in_force.has(excuse)
 }
 
 fn Excuses.at(self, depth: Int) -> read Set<Excuse>? {

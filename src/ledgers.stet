@@ -109,6 +109,4 @@ internal fn Ledgers.begin_excuse(edit self, outer: Int, excuse: Excuse) -> Int u
 
 internal fn Ledgers.end_excuse(edit self, depth: Int) uses tasks { @excuses.end(depth) }
 
-internal fn Ledgers.has_excuse(self, depth: Int, excuse: Excuse) -> Bool uses tasks {
-  @excuses.at(depth) is some(in_force) and in_force.has(excuse)
-}
+internal fn Ledgers.has_excuse(self, excuse: Excuse) -> Bool uses tasks { @excuses.has(excuse) }

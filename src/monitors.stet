@@ -85,7 +85,7 @@ pub Monitor is Watcher {
   }
 
   fn record(self, violation: Violation) as Monitoring uses Monitors {
-    if Monitors.has_excuse(depths.current(), Excuse { key: @key, role: violation.role }) {
+    if Monitors.has_excuse(Excuse { key: @key, role: violation.role }) {
       // The checks that it passes through still have to confirm it.
       Monitors.note_failure(@key, violation) catch _ { out_of_scope() }
     } else {
