@@ -32,6 +32,25 @@ fn attempt(
 pub data Call { method: Method<Int, Int>, sound: Evaluator, pre_truths: List<Int> }
 
 fn Call.make(self, edit object: Guarded<Int, Int>, failure: Failure? = none) -> Failure? {
+  spec contract = old object.contract
+
+  claim object.contract == contract and object.parties == old object.parties
+  claim if not @finds_sound(contract) { identical(object, old object) }
+  claim if @runs_body(contract) and failure is some(:violation(violation)) {
+    object.interruption == violation and object.state == old object.state + 1
+  }
+
+  claim if @finds_broken(contract) {
+    result is some(:violation(violation))
+      and if old object.interruption is some(earlier) {
+        violation == earlier
+      } else {
+        blames_supplier(violation, object.parties, contract.place)
+          and violation.promise == :invariant_on_entry
+          and violation.place == contract.place.method(@method.name)
+      }
+  }
+
   attempt(edit object, @method, @sound, @pre_truths, failure, @sound)
 }
 

@@ -19,6 +19,8 @@ pub fn current() -> Int {
 
 // Runs `code` at `depth`, which has to be from the current one to `deepest`.
 pub fn run_at<E>(depth: Int, code: fn() -> Bool fails E) -> Bool fails E {
+  claim if succeeds { code() returns answer and answer == result } else { code() fails }
+
   levels = depth - current()
   if levels == 0 { return code() }
   descend(levels, code) catch TooDeep { panic("there's no such depth") }
@@ -27,6 +29,11 @@ pub fn run_at<E>(depth: Int, code: fn() -> Bool fails E) -> Bool fails E {
 fn descend<E>(levels: Int, code: fn() -> Bool fails E) -> Bool fails TooDeep | E {
   require levels >= 1
   max_depth deepest
+  claim if succeeds {
+    code() returns answer and answer == result
+  } else {
+    fails TooDeep or code() fails
+  }
 
   if levels == 1 { code() } else { descend(levels - 1, code) }
 }
