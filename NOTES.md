@@ -17,10 +17,10 @@
 6. Checking a sequence pulls no item that I didn't ask for.
 7. A report names the place, the promise and the part of the condition that were broken.
 8. A violation keeps its whole report on the way out through a function, a method or a sequence,
-   unless it's hidden in a bare `fails E` (see below), or a monitor can't confirm it.
+   unless it's hidden in a bare `fails E` (see below), a monitor can't confirm it, or it's excused.
 9. If the other party's broken promise interrupts my method, I'm not blamed for the state that it
    left, however many calls follow, even by a check that the invariant's evaluator makes. Rule 8's
-   exceptions apply here too.
+   first two exceptions apply here too.
 10. If I break my own invariant, I'm blamed, whatever violations the object came through earlier.
 11. A printed violation, unconfirmed report or refusal is one line, whatever text either party
     supplies.

@@ -184,7 +184,7 @@ and at later calls. Nothing is rolled back, so after a call fails, `state` and `
 you a broken state.
 
 ## Monitors
-A `Monitor` watches one pair of parties. It records each violation as it's found, even if that's then
+A `Monitor` watches one pair of parties. It records each offense as it's found, even if that's then
 caught, lets no made-up one through, and can shut the provider out. Call its `check`, `call`, `start`
 or `guard` in place of the contract's, and pass the contract where you'd have passed the parties. A
 cursor or an object from those stays under that monitor, and has a type such as
@@ -284,6 +284,29 @@ its answer stands.
 `default: none` means that there's no default. For an optional result that should default to none,
 write `default: some(none)`. For a function with no result, `default: ()` skips a refused call.
 
+## Limits
+- **A plugin can get the host blamed.** If a method of the host's object calls the plugin halfway
+  through an edit, and the plugin makes up a violation or is refused, the host is blamed for the
+  invariant. The unconfirmed report or the refusal is lost.
+- **A refusal can be made up.** A body can pass one on from a monitor of its own, with any name. So ask
+  `is_shut_out`, and don't trust the name in a `ShutOut`.
+- **One piece of damage can count at every call.** If a supplier breaks its own invariant, and the
+  evaluator finds that by a monitored check, each call records it again.
+- **A plugin can be shut out for another plugin's fault.** A violation under another monitor is
+  unconfirmed here, so it doesn't excuse the invariant that it interrupted.
+- **A running plugin can fill the host's memory.** The limit doesn't stop a body that has started,
+  which can add to the record without bound. Nothing trims a record, and a memory limit of
+  `tasks.isolated` doesn't count it.
+- **An end that the supplier really got wrong can be excused.** Once the other party's violation has
+  stopped a source, no unmet end in that pass is a new offense, whatever its cause.
+- **An excuse only reaches one monitor.** If an interrupted object or sequence has no monitor, or its
+  evaluator checks under another, those checks are still recorded.
+- **Only so many excuses are told apart at once.** One `Ledgers` has 64 levels for the evaluators that
+  are excusing a party. Those with the same monitor and role share one, and a nested one takes a deeper
+  one. Once they run out, the rest share the last, and each other's excuses. Tasks that are in no such
+  evaluator are unaffected. Two `Ledgers` can mistake each other's levels, so an evaluator's checks
+  should be under its own.
+
 ## What's proved
 **Conditions and places**
 - Conditions follow Boolean logic, and `rules` asks for all of its rules.
@@ -330,7 +353,10 @@ write `default: some(none)`. For a function with no result, `default: ()` skips 
   rule that comes after the answer is known can't make it fail.
 - If a good item couldn't be checked, its supplier isn't blamed for that at the next pull.
 - In a pass that isn't interrupted, an item is remembered just if its pull doesn't blame its supplier,
-  whatever its evaluator fails with.
+  whatever its evaluator fails with. In any pass, an evaluator's failure rejects the item just if it's
+  a violation with the supplier's name and role.
+- Where an unmet invariant, item or end would repeat a violation, an evaluator that fails with one
+  against the supplier has it repeated too. Any other failure of that evaluator comes out unchanged.
 
 **Monitors**, for one task at a time, with evaluators that neither fail nor make checks. The body or
 source in these proofs makes one monitored check, catches its violation, and then returns or fails
@@ -368,6 +394,9 @@ give the same answer to the same question. Bodies and sources fail with a declar
 with one sample type, so a violation inside a bare `E` isn't covered (see Objects).
 
 **These are only tested:**
+- that a monitor doesn't record an excused violation, so that the checks on a default add nothing to
+  the provider's total; that a call is refused if one comes out of `post`; and which tasks an excuse
+  reaches;
 - monitored checks that are nested deeper, made by evaluators or made in several tasks at once; an
   evaluator's made-up report; that a call with no default that's refused on entry runs no evaluator;
   that a monitored `check`, `pull` or method hands on its value unchanged; and that monitors are kept
@@ -376,8 +405,8 @@ with one sample type, so a violation inside a bare `E` isn't covered (see Object
   while `pre` runs;
 - a checked iterator's `next` where generic code or a `for` loop calls it;
 - other types, and other ways to remember;
-- that an evaluator's failure comes out unchanged, and what happens when both a method and its
-  invariant's evaluator fail;
+- that an evaluator's failure comes out unchanged, other than in a pull or on a method's entry, and
+  what happens when both a method and its invariant's evaluator fail;
 - that an object never repeats a violation that came from an evaluator, and not from a body;
 - the order of a method's checks, and that its `pre` and `post` never see a broken state;
 - `show` functions, the wording of printed conditions and reports, how each character is escaped,
