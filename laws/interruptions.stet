@@ -166,7 +166,6 @@ pub fn end_after_lost_item(
 
   _ = Pull { answer: :failure(:violation(violation)), truths: [] }.make(edit cursor)
   for at, pull in between {
-    invariant cursor.contract == contract
     invariant cursor.interruption is not some(kept)
       or stopped_source(kept, violation, between[..at])
     invariant if is_lost {
