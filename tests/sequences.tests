@@ -129,9 +129,9 @@ test "an honest supplier is never blamed, whatever failed before" (
   pulls: List<(i8?, Mishap)>,
   inner: Violation,
 ) {
-  var cursor = ids.start(parties, List<i8>()), given = List<i8>()
+  var cursor = ids.start(parties, List<i8>()), past = Seen { count: 0, memory: List<i8>() }
+  blames_supplier = inner is Violation { culprit: "plugin", role: :provider, .. }
   for (answer, mishap) in pulls {
-    past = Seen { count: given.size, memory: given }
     {
       pulled = cursor.pull(
         items: (_, _, seen) => evaluate(seen == past, mishap, inner),
@@ -148,7 +148,11 @@ test "an honest supplier is never blamed, whatever failed before" (
       }
     }
 
-    if mishap is not :source_fails and answer is some(item) { given.push(item) }
+    if mishap is not :source_fails and answer is some(item) {
+      past.count += 1
+      is_rejected = mishap is :evaluator_meets_violation and blames_supplier
+      if not is_rejected { past.memory.push(item) }
+    }
   }
 }
 
