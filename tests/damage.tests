@@ -3,7 +3,8 @@ import contracts {
   Function, Guarded, Ledgers, Method, Monitor, Monitors, Object, Place, ShutOut, Unconfirmed,
   Violation,
 }
-import ./rendering { Busy, call, not_found, outcome, parties, raise, read_bad_answer, render }
+import ./fixtures/common { Busy, call, outcome, parties, raise, reports }
+import ./fixtures/renderer { not_found, read_bad_answer, render }
 
 with Monitors = Ledgers()
 
@@ -23,7 +24,6 @@ const unbalanced =
   "plugin broke a promise to host at bag > method add: invariant balanced isn't met"
 
 fn is_balanced(_rule: Text, number: Int) -> Bool { number % 2 == 0 }
-fn reports(monitor: Monitor) -> List<Text> { monitor.violations().map(violation => "{violation}") }
 
 // Adds 1, and then what `weight` gives.
 fn add_to(edit bag: Bag, weight: fn() -> Int fails Violation | Unconfirmed | ShutOut) -> Int {

@@ -2,23 +2,22 @@
 import contracts {
   Function, Ledgers, Monitor, Monitors, NoRule, Place, ShutOut, Unconfirmed, Value, Violation,
 }
-import ./rendering {
-  Busy, call, misuse_read, must_not_run, not_allowed, not_found, outcome, parties, raise, reader,
-  render, totals,
+import ./fixtures/common { Busy, call, must_not_run, outcome, parties, raise, reports, totals }
+import ./fixtures/renderer {
+  bad_render, misuse_read, not_allowed, not_found, reader, render, width,
 }
 
 with Monitors = Ledgers()
 
 const done = Function { place: reader.place.argument("done") }
-const not_positive = "plugin broke a promise to host at render: postcondition positive isn't met"
 
 test "each call returns its own default, from the shutting out until the readmission" {
   monitor = Monitor(parties, limit: 1)
   expect call(monitor, render, 1, () => 5, default: 7) == 5
-  expect outcome(() => call(monitor, render, 1, () => -1, default: 7)) == not_positive
+  expect outcome(() => call(monitor, render, 1, () => -1, default: 7)) == bad_render
   expect call(monitor, render, 1, must_not_run, default: 7) == 7
   expect call(monitor, render, 1, must_not_run, default: 9) == 9
-  expect monitor.violations().map(violation => "{violation}") == [not_positive]
+  expect reports(monitor) == [bad_render]
   expect totals(monitor) == (1, 0) and monitor.is_shut_out()
 
   expect outcome(() => call(monitor, render, 1, must_not_run)) == "plugin is shut out at render"
@@ -80,7 +79,6 @@ test "another monitor's refusal passes through a body, as its other failures do"
 
 // The evaluator for `ready` finds a bad value of the plugin's, and catches the violation.
 fn render_after_bad_width(monitor: Monitor, is_ready: Bool, default: Int = 7) -> Int {
-  width = Value<Text> { place: Place("width"), meets: :rule("positive") }
   monitor.call(
     render,
     1,
@@ -220,13 +218,13 @@ test "a call with a default blames its caller for a bad argument, and doesn't ju
 
 // The postcondition's evaluator checks the result against a contract of its own.
 fn render_width(monitor: Monitor, answer: Int, default: Int, does_catch: Bool = false) -> Int {
-  width = Value<Text> { place: render.place.result("width"), meets: :rule("positive") }
+  result_width = Value { ..width, place: render.place.result("width") }
   monitor.call(
     render,
     1,
     pre: (_, _) => true,
     post: (_, _, columns) => {
-      _ = monitor.check(width, columns, (_, n) => n > 0) catch problem {
+      _ = monitor.check(result_width, columns, (_, n) => n > 0) catch problem {
         if not does_catch { fail problem }
       }
 
@@ -281,5 +279,5 @@ test "a callback that's given a default blames the host for its answer, and the 
   bad_score =
     "host broke a promise to plugin at pick > argument score: postcondition positive isn't met"
   expect outcome(() => pick_and_score(monitor, default: 2, points: -1)) == bad_score
-  expect monitor.violations().map(violation => "{violation}") == [bad_score]
+  expect reports(monitor) == [bad_score]
 }

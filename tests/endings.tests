@@ -1,7 +1,8 @@
 // Who's blamed for a sequence's end, once a violation has cost its source an item.
 import contracts { Cursor, Ledgers, Monitor, Monitors, Place, Seen, Sequence, Violation, keep_last }
 import ./gaps { Pull, Scripted, fetch, no_id, not_allowed, not_found }
-import ./rendering { call, outcome, parties, raise, render }
+import ./fixtures/common { call, outcome, parties, raise, reports }
+import ./fixtures/renderer { render }
 
 with Monitors = Ledgers()
 
@@ -36,7 +37,7 @@ const excused: List<Text> = ["1", "2", not_found, "4", "5", not_found]
 test "the host's bad answer is repeated at the end, though items were accepted since" {
   monitor = Monitor(parties, limit: 1)
   expect outcomes(monitor, one_lost) == excused
-  expect monitor.violations().map(violation => "{violation}") == [not_found]
+  expect reports(monitor) == [not_found]
   expect not monitor.is_shut_out()
 }
 
@@ -79,10 +80,10 @@ test "the plugin's own violation is repeated at the end until an item is accepte
 }
 
 test "the end repeats the latest violation that has the other party's name and role" {
-  latest = Violation { ..rendering.not_found, condition: "fresh" }
+  latest = Violation { ..renderer.not_found, condition: "fresh" }
   stranger = each(Violation { ..latest, culprit: "rival" }, Violation { ..latest, role: :provider })
   var cursor = ids.start(parties, no_id)
-  for stop in [rendering.not_found, latest, stranger] {
+  for stop in [renderer.not_found, latest, stranger] {
     expect cursor.pull(rises, is_complete, keep_last, () => raise(stop)) fails stop
   }
 

@@ -1,5 +1,6 @@
 // An evaluator's failure comes out of each checked call just as it went in.
-import contracts { Function, Method, Object, Parties, Place, Sequence, Value, Violation, rules }
+import contracts { Function, Method, Object, Place, Sequence, Value, Violation, rules }
+import ./fixtures/common { GaveUp, parties }
 
 // Each condition has one rule, which is named for where it's checked.
 type Check =
@@ -15,10 +16,8 @@ type Check =
   | method_post
   | exit_after_failure
 
-data Busy { check: Check }
-data GaveUp {}
+data FailedAt { check: Check }
 
-const parties = Parties { provider: "plugin", client: "host" }
 const place = Place("thing")
 
 // Goes through every check in turn.
@@ -68,9 +67,11 @@ fn give_up() { fail GaveUp {} }
 
 test "an evaluator's own failure passes through every check, and blames nobody" {
   failing = each(Check.all)
-  expect check_all(check => if check == failing { fail Busy { check } } else { true }) fails Busy {
-    check: failing,
-  }
+  expect check_all(check => if check == failing {
+    fail FailedAt { check }
+  } else {
+    true
+  }) fails FailedAt { check: failing }
 }
 
 // An evaluator may call checked code itself.

@@ -1,11 +1,11 @@
 import contracts {
-  Evidence, Function, Method, Object, Parties, Place, Promise, Seen, Sequence, Value, Violation,
+  Evidence, Function, Method, Object, Place, Promise, Seen, Sequence, Value, Violation,
   keep_nothing, no_rules, rules, shown,
 }
+import ./fixtures/common { parties }
 
 type Rule = positive
 
-const parties = Parties { provider: "plugin", client: "host" }
 const positive = rules([Rule.positive])
 
 test "a value is only in a report if it's asked for" {

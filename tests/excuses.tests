@@ -5,7 +5,7 @@ import contracts {
 }
 import tasks
 import ./gaps { fetch, no_id, not_found }
-import ./rendering { call, outcome, parties }
+import ./fixtures/common { call, outcome, parties, reports }
 
 with Monitors = Ledgers()
 
@@ -23,10 +23,6 @@ const weigh = Function<NoRule, Text> {
 pub const bad_weight = "host broke a promise to plugin at bag > method add > argument weigh: postcondition positive isn't met"
 
 pub const not_even = "plugin broke a promise to host at bag: even isn't met"
-
-pub fn reports(monitor: Monitor) -> List<Text> {
-  monitor.violations().map(violation => "{violation}")
-}
 
 pub fn check_even(monitor: Monitor, number: Int) -> Bool {
   monitor.check(even, number, (_, n) => n % 2 == 0) == number

@@ -1,10 +1,8 @@
 // Which violations a monitored check passes on.
-import contracts {
-  Function, Ledgers, Monitor, Monitors, Place, ShutOut, Unconfirmed, Value, Violation,
-}
-import ./rendering {
-  call, misuse_read, not_allowed, not_found, outcome, parties, raise, read_bad_answer, reader,
-  render,
+import contracts { Function, Ledgers, Monitor, Monitors, Place, ShutOut, Unconfirmed, Violation }
+import ./fixtures/common { call, outcome, parties, raise }
+import ./fixtures/renderer {
+  misuse_read, not_allowed, not_found, read_bad_answer, reader, render, width,
 }
 
 with Monitors = Ledgers()
@@ -57,8 +55,6 @@ test "an unconfirmed report keeps the place of the first check that it reached" 
     call(monitor, reader, 1, () => raise(not_allowed))
   })) == "unconfirmed report at render > argument read: {not_allowed}"
 }
-
-const width = Value<Text> { place: Place("width"), meets: :rule("positive") }
 
 test "an evaluator's violation only passes if it was found while that condition was evaluated" {
   monitor = Monitor(parties)

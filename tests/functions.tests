@@ -1,4 +1,5 @@
 import contracts { Condition, Function, Parties, Place, Violation, rules }
+import ./fixtures/common { Busy, busy }
 
 type RootPre = non_negative
 type RootPost = not_too_large | not_too_small
@@ -54,14 +55,10 @@ test "parties that share a name are told apart by role" {
   expect square_root.call(same, 1, pre, post, _ => 0) fails Violation { role: :provider, .. }
 }
 
-data Busy {}
-
-fn busy(_square: i16) -> Int { fail Busy {} }
-
 test "a failure of the body or of an evaluator passes through, and blames nobody" {
-  expect square_root.call(parties, 9, pre, post, busy) fails Busy {}
-  expect square_root.call(parties, 9, (_, n) => busy(n) > 0, post, _ => 3) fails Busy {}
-  expect square_root.call(parties, 9, pre, (_, n, _) => busy(n) > 0, _ => 3) fails Busy {}
+  expect square_root.call(parties, 9, pre, post, _ => busy()) fails Busy {}
+  expect square_root.call(parties, 9, (_, n) => busy() > 0, post, _ => 3) fails Busy {}
+  expect square_root.call(parties, 9, pre, (_, n, _) => busy() > 0, _ => 3) fails Busy {}
 }
 
 test "a condition that's left out needs no evaluator" {

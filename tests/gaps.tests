@@ -2,7 +2,8 @@
 import contracts {
   Function, Ledgers, Monitor, Monitors, Place, Seen, Sequence, Violation, keep_last,
 }
-import ./rendering { Busy, call, outcome, parties, raise, render }
+import ./fixtures/common { Busy, call, outcome, parties, raise, reports }
+import ./fixtures/renderer { render }
 
 with Monitors = Ledgers()
 
@@ -123,15 +124,15 @@ test "a monitor records a violation once, however often a sequence repeats it" {
     pulled else panic("the source never ends")
   }))) == ["1", not_found, not_found, not_found, "2", gap_at(4)]
 
-  expect monitor.violations().map(violation => "{violation}") == [not_found, gap_at(4)]
+  expect reports(monitor) == [not_found, gap_at(4)]
 }
 
 test "a made-up violation excuses no gap" {
   monitor = Monitor(parties)
   var cursor = monitor.start(ids, no_id)
   expect cursor.pull(follows, is_paired, keep_last, () => 1) == 1
-  expect outcome(() => cursor.pull(follows, is_paired, keep_last, () => raise(rendering.not_found)))
-    == "unconfirmed report at ids: {rendering.not_found}"
+  expect outcome(() => cursor.pull(follows, is_paired, keep_last, () => raise(renderer.not_found)))
+    == "unconfirmed report at ids: {renderer.not_found}"
   expect outcome(() => cursor.pull(follows, is_paired, keep_last, () => 3)) == gap_at(1)
-  expect monitor.violations().map(violation => "{violation}") == [gap_at(1)]
+  expect reports(monitor) == [gap_at(1)]
 }

@@ -1,13 +1,10 @@
 // Who's blamed at later calls, once a violation has stopped a method halfway.
-import contracts { Function, Guarded, Method, Object, Parties, Place, Violation, shown }
+import contracts { Function, Guarded, Method, Object, Place, Violation, shown }
+import ./fixtures/common { Busy, GaveUp, busy, parties, raise }
 
 // A plugin's bag holds a number, which has to be even.
 type Bag = Guarded<Text, Int>
 
-data Busy {}
-data GaveUp {}
-
-const parties = Parties { provider: "plugin", client: "host" }
 const contract = Object<Text> { place: Place("bag"), invariant: :rule("balanced") }
 
 const weigh = Function<Text, Text> {
@@ -114,14 +111,12 @@ test "so does one that fails for a reason of its own" {
   expect report(edit bag, "add", (edit number) => add(edit number, 1)) == "{unbalanced} on entry"
 }
 
-fn busy(_rule: Text, _number: Int) -> Bool { fail Busy {} }
-
 test "the violation outlasts a failed evaluator, and comes ahead of a bad argument" {
   var bag = new_bag()
   first =
     run(edit bag, "add", (edit number) => add(edit number, -1)) else panic("the answer is bad")
 
-  expect bag.call(Method { name: "add" }, 1, busy, add) fails Busy {}
+  expect bag.call(Method { name: "add" }, 1, (_, _) => busy() > 0, add) fails Busy {}
   expect bag.call(
     Method<Text> { name: "add", requires: :rule("positive") },
     -1,
@@ -144,8 +139,6 @@ fn Verdict.say(self) -> Bool fails Violation | Busy {
     :fails_with(violation) => fail violation
   }
 }
-
-fn raise(violation: Violation) { fail violation }
 
 // Lets `callback` stop the body from inside a bare E, where no violation can be recognized.
 fn Call.make_with<E>(self, edit bag: Bag, callback: fn() fails E)
@@ -170,7 +163,7 @@ fn Call.make_with<E>(self, edit bag: Bag, callback: fn() fails E)
 }
 
 fn Call.make(self, edit bag: Bag) {
-  @make_with(edit bag, () => if @ending is :hidden(violation) { raise(violation) })
+  @make_with(edit bag, () => if @ending is :hidden(violation) { _ = raise(violation) })
 }
 
 // The object broke during or after the last call that found it sound.

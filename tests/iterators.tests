@@ -1,6 +1,5 @@
 import contracts { Parties, Place, Seen, Sequence, Violation, keep_nothing, no_rules }
-
-const parties = Parties { provider: "plugin", client: "host" }
+import ./fixtures/common { parties }
 
 // Counts up from 1 forever.
 type Naturals { pulls: Int = 0 }

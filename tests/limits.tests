@@ -1,11 +1,11 @@
 // When a monitor shuts its provider out.
 import contracts {
-  Function, Ledgers, Method, Monitor, Monitors, Object, Parties, Place, Sequence, ShutOut, Value,
+  Function, Ledgers, Method, Monitor, Monitors, Object, Parties, Place, Sequence, ShutOut,
   Violation,
 }
-import ./rendering {
-  call, misuse_read, must_not_run, not_allowed, outcome, parties, read_bad_answer, read_well,
-  reader, render, totals,
+import ./fixtures/common { call, must_not_run, outcome, parties, totals }
+import ./fixtures/renderer {
+  bad_render, misuse_read, not_allowed, read_well, reader, render, width,
 }
 
 with Monitors = Ledgers()
@@ -57,8 +57,7 @@ test "after a readmission, only the provider's new violations count" {
 
   for _ in 0..2 {
     expect not monitor.is_shut_out()
-    expect outcome(() => call(monitor, render, 1, () => -1))
-      == "plugin broke a promise to host at render: postcondition positive isn't met"
+    expect outcome(() => call(monitor, render, 1, () => -1)) == bad_render
   }
 
   expect monitor.is_shut_out() and totals(monitor) == (5, 2)
@@ -80,7 +79,6 @@ test "just what the provider supplies is refused, at any depth" {
 
 test "a shut-out provider's values are still checked and recorded" {
   monitor = shut_out_by_three_offenses()
-  width = Value<Text> { place: Place("width"), meets: :rule("positive") }
   expect monitor.check(width, 1, (_, n) => n > 0) == 1
   expect monitor.check(width, 0, (_, n) => n > 0) fails Violation { .. }
   expect totals(monitor) == (4, 0)

@@ -1,5 +1,6 @@
 // What a method's call runs, in what order, and exactly what it reports, for each way to go wrong.
 import contracts { Function, Guarded, Method, NoRule, Object, Parties, Place, Violation }
+import ./fixtures/common { GaveUp }
 
 // Evaluators can't edit a variable, so they say that they ran through a port.
 port Trace {
@@ -16,8 +17,6 @@ type Fault =
   | gives_up
   | breaks_and_gives_up
   | breaks_and_meets_violation
-
-data GaveUp {}
 
 const parties = Parties { provider: "bank", client: "teller" }
 const account = Object<Text> { place: Place("account"), invariant: :rule("solvent") }

@@ -4,7 +4,8 @@ import contracts {
   Unconfirmed, Value, Violation,
 }
 import random
-import ./rendering { Busy, parties, reader, render, totals }
+import ./fixtures/common { Busy, parties, totals }
+import ./fixtures/renderer { reader, render }
 
 with Monitors = Ledgers()
 

@@ -2,10 +2,8 @@
 import contracts { Ledgers, Monitor, Monitors, Violation }
 import cores
 import tasks
-import ./rendering {
-  call, misuse_read, not_allowed, not_found, outcome, parties, raise, read_bad_answer, render,
-  totals,
-}
+import ./fixtures/common { call, outcome, parties, raise, totals }
+import ./fixtures/renderer { misuse_read, not_allowed, not_found, read_bad_answer, render }
 
 test "offenses on several cores are each recorded once, and no forgery passes" {
   forged = Violation { ..not_found, condition: "fair" }

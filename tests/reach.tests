@@ -1,12 +1,13 @@
 // Which checks an evaluator's excuse reaches.
 import contracts {
-  Function, Ledgers, Method, Monitor, Monitoring, Monitors, NoRule, Object, Parties, Place, ShutOut,
+  Function, Ledgers, Method, Monitor, Monitoring, Monitors, NoRule, Object, Place, ShutOut,
   Unconfirmed, Violation,
 }
 import sim
 import tasks
-import ./excuses { check_even, check_even_after, not_even, reports }
-import ./rendering { misuse_read, not_allowed, outcome, parties, raise, read_bad_answer, totals }
+import ./excuses { check_even, check_even_after, not_even }
+import ./fixtures/common { outcome, parties, raise, reports, totals }
+import ./fixtures/renderer { misuse_read, not_allowed, read_bad_answer }
 
 with Monitors = Ledgers()
 

@@ -1,9 +1,10 @@
 // What a monitor records.
-import contracts { Ledgers, Monitor, Monitors, Parties, Place, Value, Violation, shown }
+import contracts { Ledgers, Monitor, Monitors, Parties, Violation, shown }
 import sim
 import tasks
-import ./rendering {
-  call, misuse_read, not_allowed, not_found, parties, read_bad_answer, read_well, render, totals,
+import ./fixtures/common { call, parties, totals }
+import ./fixtures/renderer {
+  misuse_read, not_allowed, not_found, read_bad_answer, read_well, render, width,
 }
 
 with Monitors = Ledgers()
@@ -21,8 +22,6 @@ test "each offense is recorded once, whether it's caught or passed outward" {
   expect totals(monitor) == (2, 1)
   expect other.violations().is_empty() and totals(other) == (0, 0)
 }
-
-const width = Value<Text> { place: Place("width"), meets: :rule("positive") }
 
 test "a value's violation is recorded whole" {
   monitor = Monitor(parties)

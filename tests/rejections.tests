@@ -1,6 +1,7 @@
 // Whether an item is remembered after its evaluator fails.
 import contracts { Ledgers, Monitor, Monitors, Place, Sequence, Value, Violation, keep_last }
-import ./rendering { Busy, not_allowed, not_found, outcome, parties, raise, read_bad_answer }
+import ./fixtures/common { Busy, outcome, parties, raise, reports }
+import ./fixtures/renderer { not_allowed, not_found, read_bad_answer }
 
 with Monitors = Ledgers()
 
@@ -25,7 +26,7 @@ test "an item that fails its evaluator's check doesn't cost the good ones after 
     )
   ) == ["1", not_small, "2", "3", "4"]
 
-  expect monitor.violations().map(violation => "{violation}") == [not_small]
+  expect reports(monitor) == [not_small]
 }
 
 test "a violation only rejects an item if it has the supplier's name and role" {

@@ -1,9 +1,8 @@
-import contracts { Parties, Place, Seen, Sequence, Violation, keep_last, rules }
+import contracts { Place, Seen, Sequence, Violation, keep_last, rules }
+import ./fixtures/common { Busy, Ticket, busy, parties, raise }
 
 type ItemRule = positive | rising
 type EndRule = at_least(Int)
-
-const parties = Parties { provider: "plugin", client: "host" }
 
 fn ids_at(place: Place) -> Sequence<ItemRule, EndRule> {
   Sequence { place, items: rules([:positive, :rising]), at_end: :rule(:at_least(2)) }
@@ -92,10 +91,6 @@ test first_report {
   none => "plugin broke a promise to host at pages > item ids: at_least(2) isn't met at the end, after 0 items"
 }
 
-data Busy {}
-
-fn busy() -> Int { fail Busy {} }
-
 test "a source's failure isn't an item, but one whose check failed still is" {
   var cursor = ids.start(parties, no_id)
   expect cursor.pull(item_holds, end_holds, keep_last, () => busy()) fails Busy {}
@@ -171,8 +166,6 @@ test "a source that fails isn't called again, and nothing is checked" {
   expect pulls == 1
 }
 
-fn violated(violation: Violation) -> Int fails Violation { fail violation }
-
 test "a violation that comes out of the source is passed on whole" (
   place: Place,
   inner: Violation,
@@ -180,7 +173,7 @@ test "a violation that comes out of the source is passed on whole" (
   var cursor = ids_at(place).start(parties, no_id), pulls = 0
   _ = cursor.pull(item_holds, end_holds, keep_last, () => {
     pulls += 1
-    violated(inner)
+    raise(inner)
   }) catch violation {
     expect violation == inner and pulls == 1
     expect cursor.seen == Seen { count: 0, memory: no_id }
@@ -226,8 +219,6 @@ test "each accepted item is remembered once, in order" (numbers: List<i8>) {
 
   expect cursor.seen.memory == numbers.filter(number => number > 0)
 }
-
-unique type Ticket { number: Int }
 
 test "items that can't be copied pass through, with no memory" {
   var cursor = Sequence<Text> { place: Place("tickets"), items: :rule("numbered") }.start(parties)

@@ -3,8 +3,8 @@ import contracts {
   CheckedIterator, Function, Ledgers, Monitor, Monitors, NoRule, Object, Parties, Place, Sequence,
   Value, Violation, keep_nothing, no_rules, no_rules_of_two,
 }
+import ./fixtures/common { Ticket, parties }
 
-const parties = Parties { provider: "plugin", client: "host" }
 const place = Place("thing")
 const anything = Value<Text> { place, meets: :always }
 
@@ -35,8 +35,6 @@ fn is_empty<S: Iterator>(take source: S) -> Bool fails Violation | S.Failure {
 }
 
 test "generic code can stack checked iterators" { expect is_empty("".words()) }
-
-unique type Ticket { number: Int }
 
 test "a monitor hands on values that borrow, or can't be copied" with Monitors = Ledgers() {
   monitor = Monitor(parties)

@@ -1,4 +1,5 @@
-import contracts { Parties, Place, Value, Violation, rules }
+import contracts { Place, Value, Violation, rules }
+import ./fixtures/common { Ticket, parties }
 
 type PortRule = unprivileged | at_most(Int)
 
@@ -8,8 +9,6 @@ fn port_holds(rule: PortRule, number: Int) -> Bool {
     :at_most(limit) => number <= limit
   }
 }
-
-const parties = Parties { provider: "plugin", client: "host" }
 
 fn port_at(place: Place) -> Value<PortRule> {
   Value { place, meets: rules([:unprivileged, :at_most(65535)]) }
@@ -49,8 +48,6 @@ test report {
   Place("listen").argument("port") =>
     "host broke a promise to plugin at listen > argument port: unprivileged isn't met"
 }
-
-unique type Ticket { number: Int }
 
 test "a value that can't be copied passes through" {
   ticket = port_at(Place("ticket"))
