@@ -4,8 +4,8 @@ import contracts {
   Unconfirmed, Value, Violation, keep_last,
 }
 import tasks
-import ./gaps { fetch, no_id, not_found }
 import ./fixtures/common { call, outcome, parties, reports }
+import ./fixtures/id_sources { bad_fetch, fetch, no_id }
 
 with Monitors = Ledgers()
 
@@ -99,14 +99,14 @@ fn pull_all(monitor: Monitor, answers: [Int?]) -> List<Text> {
 
 test "an item's own check doesn't blame the plugin for the host's gap" {
   monitor = Monitor(parties, limit: 1)
-  expect pull_all(monitor, [1, -1, 3, 2]) == ["1", not_found, not_found, "2"]
-  expect reports(monitor) == [not_found]
+  expect pull_all(monitor, [1, -1, 3, 2]) == ["1", bad_fetch, bad_fetch, "2"]
+  expect reports(monitor) == [bad_fetch]
 }
 
 test "nor does the end's, even after an item is accepted" {
   monitor = Monitor(parties, limit: 1)
-  expect pull_all(monitor, [1, -1, none]) == ["1", not_found, not_found]
-  expect pull_all(monitor, [1, -1, 2, none]) == ["1", not_found, "2", not_found]
+  expect pull_all(monitor, [1, -1, none]) == ["1", bad_fetch, bad_fetch]
+  expect pull_all(monitor, [1, -1, 2, none]) == ["1", bad_fetch, "2", bad_fetch]
   expect monitor.total(:provider) == 0
 }
 

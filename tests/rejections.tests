@@ -1,11 +1,11 @@
 // Whether an item is remembered after its evaluator fails.
 import contracts { Ledgers, Monitor, Monitors, Place, Sequence, Value, Violation, keep_last }
 import ./fixtures/common { Busy, outcome, parties, raise, reports }
+import ./fixtures/id_sources { no_id, rises }
 import ./fixtures/renderer { not_allowed, not_found, read_bad_answer }
 
 with Monitors = Ledgers()
 
-const no_id: Int? = none
 const ids = Sequence<Text> { place: Place("ids"), items: :rule("rising") }
 const small = Value<Text> { place: ids.place.item("id"), meets: :rule("small") }
 const not_small = "plugin broke a promise to host at ids > item id: small isn't met"
@@ -16,9 +16,9 @@ test "an item that fails its evaluator's check doesn't cost the good ones after 
   expect [1, 999, 2, 3, 4].map(
     given => outcome(
       () => cursor.pull(
-        items: (_, id, seen) => {
+        items: (rule, id, seen) => {
           _ = monitor.check(small, id, (_, n) => n < 100)
-          seen.memory is not some(previous) or previous < id
+          rises(rule, id, seen)
         },
         remember: keep_last,
         source: () => given,

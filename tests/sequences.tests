@@ -1,5 +1,6 @@
 import contracts { Place, Seen, Sequence, Violation, keep_last, rules }
 import ./fixtures/common { Busy, Ticket, busy, parties, raise }
+import ./fixtures/id_sources { no_id }
 
 type ItemRule = positive | rising
 type EndRule = at_least(Int)
@@ -9,7 +10,6 @@ fn ids_at(place: Place) -> Sequence<ItemRule, EndRule> {
 }
 
 const ids = ids_at(Place("ids"))
-const no_id: Int? = none
 
 fn item_holds(rule: ItemRule, id: Int, seen: Seen<Int?>) -> Bool {
   match rule {
