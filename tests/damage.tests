@@ -1,37 +1,19 @@
 // What a monitor records of a broken object.
-import contracts {
-  Function, Guarded, Ledgers, Method, Monitor, Monitors, Object, Place, ShutOut, Unconfirmed,
-  Violation,
+import contracts { Ledgers, Monitor, Monitors, ShutOut, Unconfirmed, Violation }
+import ./fixtures/bags {
+  MonitoredBag, add, add_weight, bad_weight, bag_contract, is_balanced, monitored_bag, new_bag,
+  unbalanced, weigh,
 }
 import ./fixtures/common { Busy, call, outcome, parties, raise, reports }
 import ./fixtures/renderer { not_found, read_bad_answer, render }
 
 with Monitors = Ledgers()
 
-type Bag = Guarded<Text, Int, Monitor>
-
-const contract = Object<Text> { place: Place("bag"), invariant: :rule("balanced") }
-const add = Method { name: "add" }
-
-const weigh = Function<Text, Text> {
-  place: contract.place.method("add").argument("weigh"),
-  ensures: :rule("positive"),
-}
-
-const bad_weight = "host broke a promise to plugin at bag > method add > argument weigh: postcondition positive isn't met"
-
-const unbalanced =
-  "plugin broke a promise to host at bag > method add: invariant balanced isn't met"
-
-fn is_balanced(_rule: Text, number: Int) -> Bool { number % 2 == 0 }
-
-// Adds 1, and then what `weight` gives.
-fn add_to(edit bag: Bag, weight: fn() -> Int fails Violation | Unconfirmed | ShutOut) -> Int {
-  bag.call(add, (), is_balanced, (edit number, _) => {
-    number += 1
-    number += weight()
-    number
-  })
+fn add_to(
+  edit bag: MonitoredBag,
+  weight: fn() -> Int fails Violation | Unconfirmed | ShutOut,
+) -> Int {
+  bag.call(add, (), is_balanced, (edit number, _) => add_weight(edit number, weight))
 }
 
 fn add_one(edit number: Int, _argument: ()) -> Int {
@@ -41,7 +23,7 @@ fn add_one(edit number: Int, _argument: ()) -> Int {
 
 test "the violation that interrupted a method is recorded once, and its repeats pass outward" {
   monitor = Monitor(parties)
-  var bag = monitor.guard(contract, 0, is_balanced)
+  var bag = monitored_bag(monitor)
   for answer in [-1, 1, 1] {
     expect outcome(() => add_to(edit bag, () => call(monitor, weigh, 1, () => answer)))
       == bad_weight
@@ -53,7 +35,7 @@ test "the violation that interrupted a method is recorded once, and its repeats 
 
 test "a made-up violation excuses no damage, which is recorded once" {
   monitor = Monitor(parties)
-  var bag = monitor.guard(contract, 0, is_balanced)
+  var bag = monitored_bag(monitor)
   expect outcome(() => add_to(edit bag, () => raise(not_found))) == unbalanced
   for _ in 0..2 {
     expect outcome(() => add_to(edit bag, () => 1)) == "{unbalanced} on entry"
@@ -67,7 +49,7 @@ test "a made-up violation excuses no damage, which is recorded once" {
 
 test "damage that a failed evaluator missed is recorded at the next entry" {
   monitor = Monitor(parties)
-  var bag = monitor.guard(contract, 0, is_balanced)
+  var bag = monitored_bag(monitor)
   expect bag.call(
     add,
     (),
@@ -84,7 +66,7 @@ test "damage that a failed evaluator missed is recorded at the next entry" {
 
 test "an evaluator's own violation isn't a report of the damage" {
   monitor = Monitor(parties)
-  var bag = monitor.guard(contract, 0, is_balanced)
+  var bag = monitored_bag(monitor)
   expect bag.call(
     add,
     (),
@@ -98,7 +80,7 @@ test "an evaluator's own violation isn't a report of the damage" {
 // An evaluator may look beyond the state, and so change its mind.
 test "damage is recorded anew once the invariant has been met" {
   monitor = Monitor(parties)
-  var bag = monitor.guard(contract, 0, is_balanced)
+  var bag = monitored_bag(monitor)
   for is_met in [false, false, true, false, false] {
     _ = outcome(() => bag.call(add, (), (_, _) => is_met, add_one))
   }
@@ -109,11 +91,11 @@ test "damage is recorded anew once the invariant has been met" {
 test "each object's damage counts, and so does a state that starts out broken" {
   monitor = Monitor(parties)
   for _ in 0..2 {
-    var bag = monitor.guard(contract, 0, is_balanced)
+    var bag = monitored_bag(monitor)
     expect outcome(() => add_to(edit bag, () => 2)) == unbalanced
   }
 
-  expect monitor.guard(contract, 1, is_balanced) fails Violation { .. }
+  expect monitor.guard(bag_contract, 1, is_balanced) fails Violation { .. }
   expect reports(monitor) == [
     unbalanced,
     unbalanced,
@@ -122,7 +104,7 @@ test "each object's damage counts, and so does a state that starts out broken" {
 }
 
 test "an unmonitored object is still equal to its copy after a call finds it broken" {
-  original = contract.guard(parties, 0, is_balanced)
+  original = new_bag()
   var bag = copy original
   expect bag.call(add, (), (_, _) => false, add_one) fails Violation { .. }
   expect bag == original

@@ -1,28 +1,12 @@
 // Who's blamed at later calls, once a violation has stopped a method halfway.
-import contracts { Function, Guarded, Method, Object, Place, Violation, shown }
+import contracts { Method, Violation, shown }
+import ./fixtures/bags { Bag, add, add_weight, bad_weight, is_balanced, new_bag, unbalanced, weigh }
 import ./fixtures/common { Busy, GaveUp, busy, parties, raise }
 
-// A plugin's bag holds a number, which has to be even.
-type Bag = Guarded<Text, Int>
-
-const contract = Object<Text> { place: Place("bag"), invariant: :rule("balanced") }
-
-const weigh = Function<Text, Text> {
-  place: contract.place.method("add").argument("weigh"),
-  requires: :rule("named"),
-  ensures: :rule("positive"),
-}
-
-const bad_weight = "host broke a promise to plugin at bag > method add > argument weigh: postcondition positive isn't met (result: -1)"
-
-const unbalanced =
-  "plugin broke a promise to host at bag > method add: invariant balanced isn't met"
-
-fn is_balanced(_rule: Text, number: Int) -> Bool { number % 2 == 0 }
-fn new_bag() -> Bag { contract.guard(parties, 0, is_balanced) }
+const bad_weight_shown = "{bad_weight} (result: -1)"
 
 // The host's callback, which gives `answer`.
-fn weight_of(name: Str, answer: Int) -> Int fails Violation {
+fn weigh_by_name(name: Str, answer: Int) -> Int fails Violation {
   weigh.call(
     parties,
     name,
@@ -33,9 +17,8 @@ fn weight_of(name: Str, answer: Int) -> Int fails Violation {
   )
 }
 
-fn add(edit number: Int, answer: Int, name: Str = "fig") {
-  number += 1
-  number += weight_of(name, answer)
+fn add_then_weigh(edit number: Int, answer: Int, name: Str = "fig") {
+  _ = add_weight(edit number, () => weigh_by_name(name, answer))
 }
 
 // Calls a method, and returns the violation that it fails with, if any.
@@ -61,23 +44,24 @@ test "the host's bad answer is what every later call reports" {
   for answer in [-1, 1, 1] {
     violations.push(run(edit bag, "add", (edit number) => {
       bodies += 1
-      add(edit number, answer)
+      add_then_weigh(edit number, answer)
     }))
   }
 
   violations.push(run(edit bag, "size", (edit _) => bodies += 1))
   first = violations[0] else panic("the first answer is bad")
-  expect "{first}" == bad_weight
+  expect "{first}" == bad_weight_shown
   expect violations == [some(first), some(first), some(first), some(first)]
   expect bodies == 1
   expect bag.into_state() == 1
 }
 
-fn weigh_then_add(edit number: Int, answer: Int) { number += 1 + weight_of("fig", answer) }
+fn weigh_then_add(edit number: Int, answer: Int) { number += 1 + weigh_by_name("fig", answer) }
 
 test "a violation that did no damage is no excuse for later damage" {
   var bag = new_bag()
-  expect report(edit bag, "add", (edit number) => weigh_then_add(edit number, -1)) == bad_weight
+  expect report(edit bag, "add", (edit number) => weigh_then_add(edit number, -1))
+    == bad_weight_shown
   expect bag.state == 0
   expect report(edit bag, "add", (edit number) => weigh_then_add(edit number, 1)) == "kept"
   expect bag.state == 2
@@ -90,15 +74,17 @@ test "a violation that did no damage is no excuse for later damage" {
 test "a violation of the plugin's own is repeated too" {
   var bag = new_bag()
   for _ in 0..2 {
-    expect report(edit bag, "add", (edit number) => add(edit number, 1, name: ""))
+    expect report(edit bag, "add", (edit number) => add_then_weigh(edit number, 1, name: ""))
       == "plugin broke a promise to host at bag > method add > argument weigh: precondition named isn't met"
   }
 }
 
 test "a method that catches a violation answers for the state that it leaves" {
   var bag = new_bag()
-  expect report(edit bag, "add", (edit number) => add(edit number, -1) catch _ {}) == unbalanced
-  expect report(edit bag, "add", (edit number) => add(edit number, 1)) == "{unbalanced} on entry"
+  expect report(edit bag, "add", (edit number) => add_then_weigh(edit number, -1) catch _ {})
+    == unbalanced
+  expect report(edit bag, "add", (edit number) => add_then_weigh(edit number, 1))
+    == "{unbalanced} on entry"
 }
 
 test "so does one that fails for a reason of its own" {
@@ -108,21 +94,22 @@ test "so does one that fails for a reason of its own" {
     fail GaveUp {}
   }) == unbalanced
 
-  expect report(edit bag, "add", (edit number) => add(edit number, 1)) == "{unbalanced} on entry"
+  expect report(edit bag, "add", (edit number) => add_then_weigh(edit number, 1))
+    == "{unbalanced} on entry"
 }
 
 test "the violation outlasts a failed evaluator, and comes ahead of a bad argument" {
   var bag = new_bag()
-  first =
-    run(edit bag, "add", (edit number) => add(edit number, -1)) else panic("the answer is bad")
+  first = run(edit bag, "add", (edit number) => add_then_weigh(edit number, -1))
+    else panic("the answer is bad")
 
-  expect bag.call(Method { name: "add" }, 1, (_, _) => busy() > 0, add) fails Busy {}
+  expect bag.call(add, 1, (_, _) => busy() > 0, add_then_weigh) fails Busy {}
   expect bag.call(
     Method<Text> { name: "add", requires: :rule("positive") },
     -1,
     sound: is_balanced,
     pre: (_, _, amount) => amount > 0,
-    body: (edit number, amount) => add(edit number, amount),
+    body: (edit number, amount) => add_then_weigh(edit number, amount),
   ) fails first
 }
 

@@ -1,17 +1,14 @@
 // When a monitor shuts its provider out.
 import contracts {
-  Function, Ledgers, Method, Monitor, Monitors, Object, Parties, Place, Sequence, ShutOut,
-  Violation,
+  Function, Ledgers, Monitor, Monitors, Parties, Place, Sequence, ShutOut, Violation,
 }
+import ./fixtures/bags { add, monitored_bag }
 import ./fixtures/common { call, must_not_run, outcome, parties, totals }
 import ./fixtures/renderer {
   bad_render, misuse_read, not_allowed, read_well, reader, render, width,
 }
 
 with Monitors = Ledgers()
-
-const bag = Object<Text> { place: Place("bag"), invariant: :rule("balanced") }
-const add = Method { name: "add" }
 
 fn shut_out_by_three_offenses() -> Monitor {
   monitor = Monitor(parties, limit: 2)
@@ -36,7 +33,7 @@ test "a call that's under way finishes, and new ones are refused before anything
     )
   ) == "plugin is shut out at render"
 
-  var object = monitor.guard(bag, 0, (_, _) => true)
+  var object = monitored_bag(monitor)
   expect outcome(
     () => object.call(add, (), (_, _) => must_not_run() > 0, (edit _, _) => must_not_run())
   ) == "plugin is shut out at bag > method add"
@@ -95,7 +92,7 @@ test "a body isn't started if its own evaluator shut the provider out" {
   ) fails ShutOut { .. }
 
   monitor.readmit()
-  var object = monitor.guard(bag, 0, (_, _) => true)
+  var object = monitored_bag(monitor)
   expect object.call(
     add,
     (),

@@ -5,7 +5,7 @@ import contracts {
 }
 import sim
 import tasks
-import ./excuses { check_even, check_even_after, not_even }
+import ./fixtures/bags { check_even_after, not_even }
 import ./fixtures/common { outcome, parties, raise, reports, totals }
 import ./fixtures/renderer { misuse_read, not_allowed, read_bad_answer }
 
