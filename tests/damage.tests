@@ -1,10 +1,10 @@
 // What a monitor records of a broken object.
-import contracts { Ledgers, Monitor, Monitors, ShutOut, Unconfirmed, Violation }
+import contracts { Ledgers, Monitor, Monitors, Parties, ShutOut, Unconfirmed, Violation }
 import ./fixtures/bags {
   MonitoredBag, add, add_weight, bad_weight, bag_contract, is_balanced, monitored_bag, new_bag,
   unbalanced, weigh,
 }
-import ./fixtures/common { Busy, call, outcome, parties, raise, reports }
+import ./fixtures/common { Busy, call, outcome, parties, raise, reports, totals }
 import ./fixtures/renderer { not_found, read_bad_answer, render }
 
 with Monitors = Ledgers()
@@ -108,4 +108,29 @@ test "an unmonitored object is still equal to its copy after a call finds it bro
   var bag = copy original
   expect bag.call(add, (), (_, _) => false, add_one) fails Violation { .. }
   expect bag == original
+}
+
+test "a copy's damage counts again, unless it was recorded before the copy was made" {
+  monitor = Monitor(parties)
+  var original = monitored_bag(monitor)
+  var earlier = copy original
+  expect outcome(() => original.call(add, (), is_balanced, add_one)) == unbalanced
+  var later = copy original
+
+  expect outcome(() => later.call(add, (), is_balanced, add_one)) == "{unbalanced} on entry"
+  expect monitor.total(:provider) == 1
+  expect outcome(() => earlier.call(add, (), is_balanced, add_one)) == unbalanced
+  expect monitor.total(:provider) == 2
+}
+
+test "a violation under a rival's monitor excuses no damage, so both providers are shut out" {
+  monitor = Monitor(parties, limit: 1)
+  rival = Monitor(Parties { provider: "rival", client: "host" }, limit: 1)
+  var bag = monitored_bag(monitor)
+  expect outcome(() => add_to(edit bag, () => {
+    call(monitor, weigh, 1, () => call(rival, render, 1, () => -1))
+  })) == unbalanced
+
+  expect totals(monitor) == (1, 0) and totals(rival) == (1, 0)
+  expect monitor.is_shut_out() and rival.is_shut_out()
 }

@@ -74,3 +74,20 @@ test "the end repeats the latest violation that has the other party's name and r
   expect checked.next() == 1
   expect checked.next() fails Violation(latest)
 }
+
+test "a copy of a cursor only repeats a violation from before it was copied" {
+  monitor = Monitor(parties, limit: 1)
+  var original = monitor.start(five_ids, no_id)
+  var earlier = copy original
+  expect outcome(() => pull_from(edit original, monitor, :bad_answer)) == bad_fetch
+  var later = copy original
+
+  expect pull_from(edit later, monitor, :id(1)) == 1
+  expect outcome(() => pull_from(edit later, monitor, :end)) == bad_fetch
+  expect monitor.total(:provider) == 0
+
+  expect pull_from(edit earlier, monitor, :id(1)) == 1
+  expect outcome(() => pull_from(edit earlier, monitor, :end))
+    == "plugin broke a promise to host at ids: complete isn't met at the end, after 1 item"
+  expect monitor.is_shut_out()
+}

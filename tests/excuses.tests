@@ -6,7 +6,7 @@ import contracts {
 import tasks
 import ./fixtures/bags {
   MonitoredBag, add, add_weight, bad_weight, bag_contract, check_even, check_even_after, even,
-  is_balanced, not_even, weigh, weight_of,
+  is_balanced, new_bag, not_even, weigh, weight_of,
 }
 import ./fixtures/common { call, outcome, parties, reports }
 import ./fixtures/id_sources { bad_fetch, fetch, no_id }
@@ -95,4 +95,21 @@ test "another task's check is recorded while that evaluator runs" {
   ) == (bad_weight, not_even)
 
   expect reports(monitor) == [bad_weight, not_even]
+}
+
+test "an unmonitored object repeats its interruption, but its evaluator's checks are recorded" {
+  monitor = Monitor(parties, limit: 2)
+  var bag = new_bag()
+  for weight in [-1, 1, 1] {
+    expect outcome(
+      () => bag.call(
+        add,
+        (),
+        (_, n) => check_even(monitor, n),
+        (edit number, _) => { add_weight(edit number, () => weight_of(weight)) },
+      )
+    ) == bad_weight
+  }
+
+  expect reports(monitor) == [not_even, not_even] and monitor.is_shut_out()
 }

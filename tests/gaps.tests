@@ -58,6 +58,19 @@ test "a checked iterator repeats it too" {
     == ["1", bad_fetch, bad_fetch, bad_fetch, "2", "busy", gap_at(4), gap_at(5)]
 }
 
+test "inside a second checked iterator, it doesn't repeat it, and blames the plugin for the gap" {
+  source = Scripted { pulls: [:id(1), :bad_answer, :id(3), :id(4)] }
+  cursor = consecutive_ids.start(parties, no_id)
+  var alone = cursor.over(source, follows, is_paired, keep_last)
+  expect source.pulls.map(_ => outcome(() => alone.next()))
+    == ["1", bad_fetch, bad_fetch, bad_fetch]
+
+  inner = cursor.over(source, follows, is_paired, keep_last)
+  var outer = cursor.over(inner, follows, is_paired, keep_last)
+  expect source.pulls.map(_ => outcome(() => outer.next()))
+    == ["1", bad_fetch, gap_at(1), gap_at(2)]
+}
+
 test "a monitor records a violation once, however often a sequence repeats it" {
   monitor = Monitor(parties)
   var cursor = monitor.start(consecutive_ids, no_id)

@@ -3,7 +3,9 @@ import contracts { Ledgers, Monitor, Monitors, Violation }
 import cores
 import tasks
 import ./fixtures/common { call, outcome, parties, raise, totals }
-import ./fixtures/renderer { misuse_read, not_allowed, not_found, read_bad_answer, render }
+import ./fixtures/renderer {
+  bad_render, misuse_read, not_allowed, not_found, read_bad_answer, render,
+}
 
 test "offenses on several cores are each recorded once, and no forgery passes" {
   forged = Violation { ..not_found, condition: "fair" }
@@ -55,4 +57,19 @@ test "when another task shuts the provider out, just the calls that haven't star
 
   expect (running, waiting, late) == (1, 8, 9)
   expect monitor.violations() == [not_allowed] and monitor.is_shut_out()
+}
+
+test "when another task readmits the provider while `pre` runs, the body runs after all"
+    with Monitors = Ledgers() {
+  monitor = Monitor(parties, limit: 1)
+  expect outcome(() => call(monitor, render, 1, () => -1)) == bad_render
+  (answer, _) = tasks.all(
+    () => monitor.call(render, 1, (_, _) => after(2s) > 0, (_, _, n) => n > 0, _ => 5, default: 7),
+    () => {
+      _ = after(1s)
+      monitor.readmit()
+    },
+  )
+
+  expect answer == 5 and totals(monitor) == (1, 0) and not monitor.is_shut_out()
 }

@@ -5,7 +5,7 @@ import contracts {
 }
 import sim
 import tasks
-import ./fixtures/bags { check_even_after, not_even }
+import ./fixtures/bags { check_even, check_even_after, not_even }
 import ./fixtures/common { outcome, parties, raise, reports, totals }
 import ./fixtures/renderer { misuse_read, not_allowed, read_bad_answer }
 
@@ -77,6 +77,19 @@ test "any number of evaluators are each excused at once, and the tasks beside th
   expect monitors.all(monitor => totals(monitor) == (1, 0))
 }
 
+// A hundred excuses that didn't end would use up the depths, and the last evaluator would share
+// some.
+test "evaluators that return or fail leave no excuse behind" {
+  (number, expected) = each((2, "0"), (1, "plugin is shut out at size"))
+  monitors = List.filled_by(100, _ => Monitor(parties, limit: 0))
+  for monitor in monitors {
+    expect outcome(() => judge(monitor, () => check_even(monitor, number))) == expected
+  }
+
+  expect judge(Monitor(parties, limit: 0), () => monitors.all(monitor => offend(monitor))) == 0
+  expect monitors.all(monitor => totals(monitor) == (1, 0))
+}
+
 test "evaluators that panic leave no excuse behind" {
   sim.allow_panics(100)
   monitors = List.filled_by(100, _ => Monitor(parties, limit: 0))
@@ -112,4 +125,20 @@ test "a plugin can't hide an offense in the evaluator of an interrupted object o
     (edit _, _) => 1,
   ) fails Unconfirmed { .. }
   expect monitor.violations() == [not_allowed]
+}
+
+fn judge_under_own_ledgers(post: readonly fn() -> Bool allowing Monitoring) -> Int {
+  with Monitors = Ledgers() { judge(Monitor(parties, limit: 0), post) }
+}
+
+// README.md lists this among the package's limits.
+test "an evaluator under other Ledgers is mistaken for one that the host's monitor is running" {
+  (host_takes, total) = each((0s, 1), (2s, 0))
+  monitor = Monitor(parties, limit: 0)
+  expect tasks.all(
+    () => judge(monitor, () => check_even_after(host_takes, monitor, 2)),
+    () => judge_under_own_ledgers(() => offend(monitor, 1s)),
+  ) == (0, 0)
+
+  expect monitor.total(:provider) == total
 }
