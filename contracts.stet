@@ -6,7 +6,7 @@
 pub module
 
 part src/conditions, src/blame, src/values, src/functions, src/sequences, src/iterators, src/objects
-part src/watchers, src/monitors, src/ledgers, src/excuses
+part src/checks, src/watchers, src/monitors, src/ledgers, src/excuses
 
 import json { Json }
 import tasks

@@ -33,6 +33,13 @@ spec fn names_agree(violation: Violation, parties: Parties) -> Bool {
   }
 }
 
+// The failure is a violation whose culprit is the party in this role.
+spec fn accuses(failure: Failure?, parties: Parties, role: Role) -> Bool {
+  failure is some(:violation(violation))
+    and violation.role == role
+    and violation.culprit == if role is :provider { parties.provider } else { parties.client }
+}
+
 // A report says that this promise was broken at this place, and names the part of its condition
 // that's at fault. It holds no values, since no call here asks for them to be shown.
 spec fn reports(

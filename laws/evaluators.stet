@@ -18,13 +18,6 @@ fn Evaluator.holds_or(self, rule: Int, failure: Failure) -> Bool fails Violation
   @truths.has(rule)
 }
 
-// The failure is a violation whose culprit is the party in this role.
-spec fn accuses(failure: Failure?, parties: Parties, role: Role) -> Bool {
-  failure is some(:violation(violation))
-    and violation.role == role
-    and violation.culprit == if role is :provider { parties.provider } else { parties.client }
-}
-
 spec fn Evaluator.accepts(self, condition: Condition<Int>) -> Bool {
   not condition.needs_any(@traps, @truths) and condition.is_met(@truths)
 }

@@ -13,6 +13,14 @@ pub type Condition<Rule> =
   | opposite(Condition<Rule>)
   | when(Condition<Rule>, Condition<Rule>)  // If the first is met, the second has to be.
 
+// The rule type of a condition that a contract leaves out. Its evaluator can be left out too, while
+// leaving out the evaluator for any other rule type doesn't compile.
+pub type NoRule = no_rule
+
+// The default evaluators, for a rule about one thing or about two.
+pub fn no_rules<A>(_rule: NoRule, _a: A) -> Bool { true }
+pub fn no_rules_of_two<A, B>(_rule: NoRule, _a: A, _b: B) -> Bool { true }
+
 // The condition that all of these rules hold.
 pub fn rules<Rule: Copy>(required: [Rule]) -> Condition<Rule> {
   claim every truths: List<Rule> {

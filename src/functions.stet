@@ -1,13 +1,5 @@
 part of contracts
 
-// The rule type of a condition that a contract leaves out. Its evaluator can be left out too, while
-// leaving out the evaluator for any other rule type doesn't compile.
-pub type NoRule = no_rule
-
-// The default evaluators, for a rule about one thing or about two.
-pub fn no_rules<A>(_rule: NoRule, _a: A) -> Bool { true }
-pub fn no_rules_of_two<A, B>(_rule: NoRule, _a: A, _b: B) -> Bool { true }
-
 // A contract on a function or a callback. Its caller owes `requires`, and its supplier `ensures`.
 pub data Function<Pre = NoRule, Post = NoRule> {
   place: Place,

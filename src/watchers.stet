@@ -39,86 +39,3 @@ pub Unmonitored is Watcher {
   fn now(self) -> Int { 0 }
   fn confirm(self, _report: Violation, _since: Int, _place: pure fn() -> Place) fails nothing {}
 }
-
-// One checked call that's under way.
-type Check<W: Watcher> {
-  watcher: read W,
-  parties: read Parties,
-  contract_place: read Place,
-  method_name: Str? = none,
-}
-
-// A method's place is built on the heap, so only a check that fails asks for this.
-fn Check.place(self) -> Place {
-  if @method_name is some(name) { @contract_place.method(name) } else { @contract_place }
-}
-
-fn Check.admit(self) fails W.Failure { @watcher.admit(@contract_place, () => @place()) }
-
-// Reports a new offense.
-fn Check.accuse(self, promise: Promise, unmet: any Shown, take evidence: Evidence) -> Violation {
-  violation = blame(@parties, @place(), promise, unmet, evidence)
-  @watcher.record(violation)
-  violation
-}
-
-// Reports an offense again.
-fn Check.repeat(self, violation: Violation) -> Violation {
-  @watcher.note_repeat(violation)
-  violation
-}
-
-// Runs a body, a source or an evaluator, and has any violation that comes out of it confirmed.
-fn Check.run<W: Watcher, T, E>(self, code: fn() -> T fails Violation | W.Failure | E) -> T
-    fails Violation | W.Failure | E {
-  from code
-
-  since = @watcher.now()
-  code() catch problem {
-    if problem is Violation(report) { @watcher.confirm(report, since, () => @place()) }
-    fail problem
-  }
-}
-
-fn Check.unmet_part<W: Watcher, Rule, E>(
-  self,
-  condition: Condition<Rule>,
-  holds: readonly fn(Rule) -> Bool fails Violation | W.Failure | E allowing Monitoring,
-) -> read Condition<Rule>? fails Violation | W.Failure | E {
-  from condition
-
-  @run(() => condition.unmet_part(holds))
-}
-
-// Evaluates a condition for which the supplier can't be blamed, even by the evaluator's own checks.
-// If one of their violations against the supplier comes out, the condition is unmet.
-fn Check.is_met_excusing_supplier<W: Watcher, Rule, E>(
-  self,
-  condition: Condition<Rule>,
-  holds: readonly fn(Rule) -> Bool fails Violation | W.Failure | E allowing Monitoring,
-) -> Bool fails Violation | W.Failure | E {
-  supplier = @contract_place.supplier()
-  @run(() => @watcher.excusing(supplier, () => condition.unmet_part(holds) is none)) catch problem {
-    if problem is Violation(found) and found.blames(@parties, supplier) { return false }
-    fail problem
-  }
-}
-
-// What became of a condition that an object's or a sequence's supplier owes.
-type Finding<Rule> = met | unmet(read Condition<Rule>) | repeats(read Violation)
-
-// `interruption` is the violation that's repeated if the condition is unmet, if there is one.
-fn Check.judge<W: Watcher, Rule, E>(
-  self,
-  condition: Condition<Rule>,
-  interruption: Violation?,
-  holds: readonly fn(Rule) -> Bool fails Violation | W.Failure | E allowing Monitoring,
-) -> Finding<Rule> fails Violation | W.Failure | E {
-  from condition, interruption
-
-  if interruption is some(violation) {
-    return if @is_met_excusing_supplier(condition, holds) { :met } else { :repeats(violation) }
-  }
-
-  if @unmet_part(condition, holds) is some(part) { :unmet(part) } else { :met }
-}
