@@ -16,7 +16,8 @@ fn Check.place(self) -> Place {
 
 fn Check.admit(self) fails W.Failure { @watcher.admit(@contract_place, () => @place()) }
 
-// Reports a new offense.
+// Returns a new violation for this check to fail with. A monitor records it, unless this check was
+// made inside an evaluator that excuses the culprit (see excuses.stet).
 fn Check.accuse(self, promise: Promise, unmet: any Shown, take evidence: Evidence) -> Violation {
   violation = blame(@parties, @place(), promise, unmet, evidence)
   @watcher.record(violation)
@@ -49,20 +50,6 @@ fn Check.unmet_part<W: Watcher, Rule, E>(
   from condition
 
   @run(() => condition.unmet_part(holds))
-}
-
-// Evaluates a condition for which the supplier can't be blamed, even by the evaluator's own checks.
-// If one of their violations against the supplier comes out, the condition is unmet.
-fn Check.is_met_excusing_supplier<W: Watcher, Rule, E>(
-  self,
-  condition: Condition<Rule>,
-  holds: readonly fn(Rule) -> Bool fails Violation | W.Failure | E allowing Monitoring,
-) -> Bool fails Violation | W.Failure | E {
-  supplier = @contract_place.supplier()
-  @run(() => @watcher.excusing(supplier, () => condition.unmet_part(holds) is none)) catch problem {
-    if problem is Violation(found) and found.blames(@parties, supplier) { return false }
-    fail problem
-  }
 }
 
 // What became of a condition that an object's or a sequence's supplier owes.

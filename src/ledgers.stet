@@ -7,7 +7,8 @@ part of contracts
 // couldn't all edit one variable.
 pub locked port Monitors = Ledgers
 
-// A ledger for each monitor. Only a Monitor has the key to one.
+// A ledger for each monitor. Only a Monitor has the key to one. The operations on `excuses` are in
+// excuses.stet.
 pub port type Ledgers { by_key: Map<tasks.Notify, Ledger> = Map(), excuses: Excuses = Excuses {} }
 
 pub fn Ledgers.new() -> Ledgers { Ledgers {} }
@@ -102,11 +103,3 @@ internal fn Ledgers.readmit(edit self, key: tasks.Notify) fails UnknownMonitor {
   edit ledger = @by_key.get(key) else fail UnknownMonitor {}
   ledger.readmit()
 }
-
-internal fn Ledgers.begin_excuse(edit self, outer: Int, excuse: Excuse) -> Int uses tasks {
-  @excuses.begin(outer, excuse)
-}
-
-internal fn Ledgers.end_excuse(edit self, depth: Int) uses tasks { @excuses.end(depth) }
-
-internal fn Ledgers.has_excuse(self, excuse: Excuse) -> Bool uses tasks { @excuses.has(excuse) }

@@ -15,7 +15,8 @@ pub fn Monitor.new(parties: Parties, limit: Size? = none) -> Monitor uses Monito
   Monitor { parties, key }
 }
 
-// A copy of the record, which has each violation that was found, in order.
+// A copy of the whole record, which has each offense once, in the order that they were found. A
+// violation that was excused, or that repeats an earlier report, isn't an offense.
 pub fn Monitor.violations(self) -> List<Violation> uses Monitors {
   Monitors.violations(@key) catch _ { out_of_scope() }
 }
@@ -69,12 +70,6 @@ fn out_of_scope() -> never {
   panic("a monitor was used outside the `with Monitors` that it was made in")
 }
 
-fn Monitor.begin_excuse(self, role: Role) -> Int as Monitoring {
-  Monitors.begin_excuse(depths.current(), Excuse { key: @key, role })
-}
-
-fn end_excuse(depth: Int) as Monitoring { Monitors.end_excuse(depth) }
-
 pub Monitor is Watcher {
   keeps_record = true
 
@@ -85,7 +80,7 @@ pub Monitor is Watcher {
   }
 
   fn record(self, violation: Violation) as Monitoring uses Monitors {
-    if Monitors.has_excuse(Excuse { key: @key, role: violation.role }) {
+    if @is_excusing(violation.role) {
       // The checks that it passes through still have to confirm it.
       Monitors.note_failure(@key, violation) catch _ { out_of_scope() }
     } else {
@@ -98,14 +93,7 @@ pub Monitor is Watcher {
   }
 
   fn excusing<E>(self, role: Role, evaluate: fn() -> Bool fails E) -> Bool fails E uses Monitors {
-    depth = @begin_excuse(role)
-    is_met = depths.run_at(depth, evaluate) catch problem {
-      end_excuse(depth)
-      fail problem
-    }
-
-    end_excuse(depth)
-    is_met
+    @run_excusing(role, evaluate)
   }
 
   fn now(self) -> Int uses Monitors { @tally().clock }

@@ -15,7 +15,8 @@ trait Watcher: Copy + Owned {
   // A check is about to fail with this violation, for an offense that was already reported.
   note_repeat(self, violation: Violation)
 
-  // Runs `evaluate`. What this watcher's checks find against `role` inside it is no offense.
+  // Runs `evaluate`. What this watcher's checks find against `role` inside it is no offense (see
+  // excuses.stet).
   excusing<E>(self, role: Role, evaluate: fn() -> Bool fails E) -> Bool fails E
 
   now(self) -> Int
