@@ -118,7 +118,7 @@ pub fn start_sequence(
 ) -> Cursor<Int, Int, Int?> {
   claim result.contract == contract and result.parties == parties
   claim result.seen.count == 0 and result.seen.memory == memory
-  claim result.interruption is none and result.loss is none
+  claim result.interruption is none and result.lasting_interruption is none
 
   contract.start(parties, memory)
 }
@@ -134,7 +134,7 @@ pub fn pull_item(
   spec contract = old cursor.contract
   spec count = old cursor.seen.count
   spec repeated = if answer is none {
-    old cursor.interruption else old cursor.loss
+    old cursor.interruption else old cursor.lasting_interruption
   } else {
     old cursor.interruption
   }
@@ -169,7 +169,7 @@ pub fn pull_item(
   claim cursor.seen.memory
     == if succeeds and answer is not none { answer } else { old cursor.seen.memory }
 
-  claim cursor.loss == old cursor.loss
+  claim cursor.lasting_interruption == old cursor.lasting_interruption
   claim cursor.interruption
     == if succeeds and answer is not none { none } else { old cursor.interruption }
 

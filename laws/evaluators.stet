@@ -98,7 +98,7 @@ pub fn pull_with_failing_check(
   spec is_blamed = accuses(result, old cursor.parties, contract.place.supplier())
 
   spec repeated = if answer is none {
-    old cursor.interruption else old cursor.loss
+    old cursor.interruption else old cursor.lasting_interruption
   } else {
     old cursor.interruption
   }

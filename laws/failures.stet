@@ -70,11 +70,11 @@ pub fn pull_failing_source(
     :trouble(_) => cursor.interruption == old cursor.interruption
   }
 
-  claim cursor.loss
+  claim cursor.lasting_interruption
     == if accuses(failure, cursor.parties, cursor.contract.place.supplier().other()) {
       cursor.interruption
     } else {
-      old cursor.loss
+      old cursor.lasting_interruption
     }
 
   failure_of(() => {

@@ -169,7 +169,7 @@ pub fn end_after_lost_item(
     invariant cursor.interruption is not some(kept)
       or stopped_source(kept, violation, between[..at])
     invariant if is_lost {
-      cursor.loss is some(kept) and stopped_source(kept, violation, between[..at])
+      cursor.lasting_interruption is some(kept) and stopped_source(kept, violation, between[..at])
     }
 
     _ = pull.make(edit cursor)

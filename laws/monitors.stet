@@ -200,7 +200,9 @@ pub fn start_monitored(
   contract: Sequence<Int, Int>,
 ) -> Cursor<Int, Int, (), Monitor> {
   claim result.watcher == monitor and result.parties == monitor.parties
-  claim result.contract == contract and result.interruption is none and result.loss is none
+  claim result.contract == contract
+    and result.interruption is none
+    and result.lasting_interruption is none
 
   monitor.start(contract)
 }
@@ -219,8 +221,8 @@ pub fn pull_monitored(
   spec is_refused = contract.place.supplier() is :provider and is_at_limit(before)
   spec owed = if answer is none { contract.at_end } else { contract.items }
   spec has_bad_answer = not is_refused and source.failure is none and not owed.is_met(truths)
-  spec is_repeat =
-    old cursor.interruption is not none or (answer is none and old cursor.loss is not none)
+  spec is_repeat = old cursor.interruption is not none
+    or (answer is none and old cursor.lasting_interruption is not none)
 
   claim cursor.watcher == watcher
   claim is_refused == (result.outcome == :shut_out(watcher.parties.provider, contract.place))
@@ -234,9 +236,10 @@ pub fn pull_monitored(
   }
 
   claim result.was_recorded(before, world.ledger, has_bad_answer and not is_repeat)
-  claim if is_on_record(old cursor.interruption, before) and is_on_record(old cursor.loss, before) {
+  claim if is_on_record(old cursor.interruption, before)
+      and is_on_record(old cursor.lasting_interruption, before) {
     is_on_record(cursor.interruption, world.ledger)
-      and is_on_record(cursor.loss, world.ledger)
+      and is_on_record(cursor.lasting_interruption, world.ledger)
       and if result.outcome is :failed(:violation(violation)) {
         world.ledger.violations.has(violation)
       }

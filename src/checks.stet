@@ -16,6 +16,10 @@ fn Check.place(self) -> Place {
 
 fn Check.admit(self) fails W.Failure { @watcher.admit(@contract_place, () => @place()) }
 
+fn Check.is_against_supplier(self, violation: Violation) -> Bool {
+  violation.blames(@parties, @contract_place.supplier())
+}
+
 // Returns a new violation for this check to fail with. A monitor records it, unless this check was
 // made inside an evaluator that excuses the culprit (see excuses.stet).
 fn Check.accuse(self, promise: Promise, unmet: any Shown, take evidence: Evidence) -> Violation {
@@ -69,4 +73,17 @@ fn Check.judge<W: Watcher, Rule, E>(
   }
 
   if @unmet_part(condition, holds) is some(part) { :unmet(part) } else { :met }
+}
+
+// Fails unless the condition was met. `report` makes the violation for a part that's unmet.
+fn Check.enforce<W: Watcher, Rule>(
+  self,
+  finding: Finding<Rule>,
+  report: fn(Condition<Rule>) -> Violation,
+) fails Violation {
+  match finding {
+    :met => {}
+    :repeats(violation) => fail @repeat(violation)
+    :unmet(part) => fail report(part)
+  }
 }

@@ -1,6 +1,5 @@
 // An excuse keeps a supplier from being blamed, by an evaluator's own checks, for what it didn't
-// do.
-// This file follows one from start to end:
+// do. This file follows one from start to end:
 //
 // 1. A check asks for it, by `Check.is_met_excusing_supplier`. That's for a default, which the
 //    supplier never gave, or for a condition that would repeat an interruption if it's unmet.
@@ -29,7 +28,7 @@ fn Check.is_met_excusing_supplier<W: Watcher, Rule, E>(
 ) -> Bool fails Violation | W.Failure | E {
   supplier = @contract_place.supplier()
   @run(() => @watcher.excusing(supplier, () => condition.unmet_part(holds) is none)) catch problem {
-    if problem is Violation(found) and found.blames(@parties, supplier) { return false }
+    if problem is Violation(found) and @is_against_supplier(found) { return false }
     fail problem
   }
 }

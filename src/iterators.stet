@@ -9,6 +9,9 @@ pub type CheckedIterator<ItemRule, EndRule, Memory, Source: Iterator> {
   at_end: fn(EndRule, Seen<Memory>) -> Bool,
   remember: fn(edit Memory, Source.Item),
   show: fn(Source.Item) -> Text?,
+  // The trait's `next` leaves this set if the source fails, for the other `next` below to read and
+  // clear. The first knows where a failure came from, but only the second can see that it's a
+  // violation, and just one that stopped the source is an interruption.
   is_failure_from_source: Bool = false,
 }
 
@@ -29,8 +32,16 @@ pub fn Cursor.over<ItemRule, EndRule, Memory, W: Watcher + NotAMonitor, Source: 
   take remember: fn(edit Memory, Source.Item),
   take show: fn(Source.Item) -> Text? = hidden,
 ) -> CheckedIterator<ItemRule, EndRule, Memory, Source> {
-  Cursor { contract, parties, seen, interruption, loss, .. } = take self
-  cursor = Cursor { contract, parties, seen, interruption, loss, watcher: Unmonitored {} }
+  Cursor { contract, parties, seen, interruption, lasting_interruption, .. } = take self
+  cursor = Cursor {
+    contract,
+    parties,
+    seen,
+    interruption,
+    lasting_interruption,
+    watcher: Unmonitored {},
+  }
+
   CheckedIterator { source, cursor, items, at_end, remember, show }
 }
 

@@ -169,21 +169,23 @@ fn Guarded.check_invariant<Invariant: Shown, State, W: Watcher, E>(
   holds: readonly fn(Invariant, State) -> Bool fails Violation | W.Failure | E allowing Monitoring,
   show: readonly fn(State) -> Text?,
 ) fails Violation | W.Failure | E {
-  check = @check(method_name)
-  unmet = match check.judge(@contract.invariant, @interruption, rule => holds(rule, @state)) {
-    :met => return
-    :repeats(violation) => fail check.repeat(violation)
-    :unmet(part) => part
+  check = Check {
+    watcher: @watcher,
+    parties: @parties,
+    contract_place: @contract.place,
+    method_name,
   }
 
-  evidence = Evidence { state: show(@state) }
-  if @is_damage_recorded {
-    fail check.repeat(blame(@parties, check.place(), promise, unmet, evidence))
-  }
+  finding = check.judge(@contract.invariant, @interruption, rule => holds(rule, @state))
+  check.enforce(finding, unmet => {
+    evidence = Evidence { state: show(@state) }
+    if @is_damage_recorded {
+      return check.repeat(blame(@parties, check.place(), promise, unmet, evidence))
+    }
 
-  violation = check.accuse(promise, unmet, evidence)
-  @is_damage_recorded = W.keeps_record
-  fail violation
+    @is_damage_recorded = W.keeps_record
+    check.accuse(promise, unmet, evidence)
+  })
 }
 
 fn Guarded.check(self, method_name: Str) -> Check<W> {

@@ -21,8 +21,9 @@ pub type Cursor<ItemRule, EndRule, Memory = (), W: Watcher = Unmonitored> {
   pub readonly seen: Seen<Memory>,
   // The latest violation that stopped the source, until an item is accepted.
   pub readonly interruption: Violation? = none,
-  // The latest of the other party's violations that stopped the source, for the rest of the pass.
-  internal loss: Violation? = none,
+  // The latest of those that blamed the other party. It lasts for the rest of the pass, since the
+  // item that it may have cost is still missing at the end, and only the end repeats it.
+  internal lasting_interruption: Violation? = none,
   internal watcher: W,
 }
 
@@ -75,50 +76,88 @@ pub fn Cursor.pull<ItemRule: Shown, EndRule: Shown, Memory, W: Watcher, Item, E>
   source: fn() -> Item? fails Violation | W.Failure | E,
   show: readonly fn(Item) -> Text? = hidden,
 ) -> Item? fails Violation | W.Failure | E {
-  check = Check { watcher: @watcher, parties: @parties, contract_place: @contract.place }
+  check = @check()
   check.admit()
-  index = @seen.count
   answer = check.run(source) catch problem {
     if problem is Violation(violation) { @interrupt(violation) }
     fail problem
   }
 
   item = take answer else {
-    match check.judge(@contract.at_end, @interruption else @loss, rule => at_end(rule, @seen)) {
-      :met => return none
-      :repeats(violation) => fail check.repeat(violation)
-      :unmet(part) => fail check.accuse(:end(index), part, Evidence {})
-    }
+    @check_end(at_end)
+    return none
   }
 
-  // The item counts however its check ends, so that later ones are given their true positions.
-  finding = check.judge(
-    @contract.items,
-    @interruption,
-    rule => items(rule, item, @seen),
-  ) catch problem {
-    @seen.count += 1
-
-    // Unless the evaluator blames the supplier, it may be a good item, and if it were forgotten,
-    // the supplier could be blamed for the gap.
-    is_rejected = problem is Violation(found) and found.blames(@parties, @contract.place.supplier())
-    if not is_rejected { remember(edit @seen.memory, item) }
-    fail problem
-  }
-
-  @seen.count += 1
-  match finding {
-    :met => {}
-    :repeats(violation) => fail check.repeat(violation)
-    :unmet(part) => fail check.accuse(:item(index), part, Evidence { value: show(item) })
-  }
-
-  if @interruption is not none { @interruption = none }  // Testing first is faster.
-  remember(edit @seen.memory, item)
+  @check_item(item, items, remember, show)
   item
+}
+
+fn Cursor.check(self) -> Check<W> {
+  Check { watcher: @watcher, parties: @parties, contract_place: @contract.place }
 }
 
 fn Cursor.interrupt(edit self, violation: Violation) {
   @interruption = violation
-  if violation.blames(@parties, @contract.place.supplier().other()) { @loss = violation }
+  if violation.blames(@parties, @contract.place.supplier().other()) {
+    @lasting_interruption = violation
+  }
+}
+
+fn Cursor.check_end<ItemRule, EndRule: Shown, Memory, W: Watcher, E>(
+  self,
+  holds: readonly fn(
+    EndRule,
+    Seen<Memory>,
+  ) -> Bool fails Violation | W.Failure | E allowing Monitoring,
+) fails Violation | W.Failure | E {
+  check = @check()
+  repeated = @interruption else @lasting_interruption
+  finding = check.judge(@contract.at_end, repeated, rule => holds(rule, @seen))
+  check.enforce(finding, unmet => check.accuse(:end(@seen.count), unmet, Evidence {}))
+}
+
+fn Cursor.check_item<ItemRule: Shown, EndRule, Memory, W: Watcher, Item, E>(
+  edit self,
+  item: Item,
+  holds: readonly fn(
+    ItemRule,
+    Item,
+    Seen<Memory>,
+  ) -> Bool fails Violation | W.Failure | E allowing Monitoring,
+  remember: readonly fn(edit Memory, Item),
+  show: readonly fn(Item) -> Text?,
+) fails Violation | W.Failure | E {
+  check = @check()
+  finding = check.judge(
+    @contract.items,
+    @interruption,
+    rule => holds(rule, item, @seen),
+  ) catch problem {
+    // Unless the evaluator blames the supplier, it may be a good item, and if it were forgotten,
+    // the supplier could be blamed for the gap.
+    is_rejected = problem is Violation(found) and check.is_against_supplier(found)
+    @seen.add(item, is_rejected, remember)
+    fail problem
+  }
+
+  check.enforce(finding, unmet => {
+    check.accuse(:item(@seen.count), unmet, Evidence { value: show(item) })
+  }) catch violation {
+    @seen.add(item, is_rejected: true, remember)
+    fail violation
+  }
+
+  if @interruption is not none { @interruption = none }  // Testing first is faster.
+  @seen.add(item, is_rejected: false, remember)
+}
+
+// Even a rejected item is counted, so that later ones are given their true positions.
+fn Seen.add<Memory, Item>(
+  edit self,
+  item: Item,
+  is_rejected: Bool,
+  remember: readonly fn(edit Memory, Item),
+) {
+  @count += 1
+  if not is_rejected { remember(edit @memory, item) }
 }
