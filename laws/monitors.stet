@@ -288,10 +288,6 @@ pub fn guard_monitored(
   with Monitors = edit world { monitor.guard(contract, 0, (rule, _) => truths.has(rule)) }
 }
 
-spec fn is_reported(object: Guarded<Int, Int, Monitor>) -> Bool {
-  object.is_damage_recorded or object.interruption is not none
-}
-
 // A method's call up to its body. Each rule that's asked after that is met.
 pub fn enter_monitored_method(
   edit world: Unshared,
@@ -307,15 +303,21 @@ pub fn enter_monitored_method(
   spec is_refused = contract.place.supplier() is :provider and is_at_limit(before)
   spec was_sound = contract.invariant.is_met(truths.before)
   spec is_allowed = requires.is_met(truths.pre)
-  spec is_offense = if was_sound { not is_allowed } else { not is_reported(old object) }
+  spec is_repeat =
+    not was_sound and (old object.interruption is not none or old object.is_damage_recorded)
+  spec is_offense = not is_repeat and not (was_sound and is_allowed)
 
   claim object.watcher == watcher
   claim result.has_run == (not is_refused and was_sound and is_allowed)
   claim if is_refused { result.outcome == :shut_out(watcher.parties.provider, place) }
   claim result.caught.is_empty()
   claim result.was_recorded(before, world.ledger, not is_refused and is_offense)
-  claim is_reported(object) == if is_refused { is_reported(old object) } else { not was_sound }
-  claim object.interruption is none or object.interruption == old object.interruption
+  claim if is_refused or is_repeat {
+    identical(object, old object)
+  } else {
+    object.interruption is none and object.is_damage_recorded == not was_sound
+  }
+
   claim if not is_refused and not was_sound {
     result.outcome is :failed(:violation(violation))
       and if old object.interruption is some(earlier) {
@@ -376,7 +378,8 @@ pub fn leave_monitored_method(
     result.was_recorded(before, world.ledger, is_at_fault or has_bad_result)
   }
 
-  claim if result.has_run { is_reported(object) == (is_interrupted or is_at_fault) }
+  claim if result.has_run { object.is_damage_recorded == is_at_fault }
+  claim if result.has_run { (object.interruption is not none) == is_interrupted }
   claim if result.has_run and object.interruption is some(kept) { result.caught.has(kept) }
 
   monitor = copy object.watcher

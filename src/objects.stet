@@ -25,10 +25,12 @@ pub type Guarded<Invariant, State, W: Watcher = Unmonitored> {
   pub readonly contract: Object<Invariant>,
   pub readonly parties: Parties,
   pub readonly state: State,
-  // The violation that stopped the last body to run, until a call finds the invariant met.
+  // The violation that stopped the last body to run, until a call finds the invariant met. It alone
+  // decides who's blamed for damage, which is the supplier's own if there's none.
   pub readonly interruption: Violation? = none,
   internal watcher: W,
-  // Its monitor has recorded that the invariant is unmet, and no call has found it met since.
+  // Its monitor has been told of the supplier's own damage, and no call has found the invariant met
+  // since. This changes no report, and only keeps one from being recorded again.
   internal is_damage_recorded: Bool = false,
 }
 
@@ -110,24 +112,6 @@ pub fn Guarded.call<Invariant: Shown, State, W: Watcher, Pre: Shown, Post: Shown
   show_result: readonly fn(Result) -> Text? = hidden,
   show_state: readonly fn(State) -> Text? = hidden,
 ) -> Result fails Violation | W.Failure | E {
-  @check(method.name).admit()
-  @check_invariant(method.name, :invariant_on_entry, sound, show_state)
-
-  // The state is sound, so no earlier violation can excuse later damage. Testing first is faster.
-  if @interruption is not none { @interruption = none }
-  @is_damage_recorded = false
-  if @check(method.name).unmet_part(method.requires, rule => pre(rule, @state, argument))
-      is some(unmet) {
-    evidence = Evidence { argument: show_argument(argument), state: show_state(@state) }
-    fail @check(method.name).accuse(:precondition, unmet, evidence)
-  }
-
-  before = remember(@state)
-
-  // The provider may have been shut out while the evaluators ran.
-  @check(method.name).admit()
-
-  // `@check` would borrow the state too, which the body edits.
   check = Check {
     watcher: @watcher,
     parties: @parties,
@@ -135,59 +119,78 @@ pub fn Guarded.call<Invariant: Shown, State, W: Watcher, Pre: Shown, Post: Shown
     method_name: method.name,
   }
 
+  check.admit()
+  if @find_damage(check, :invariant_on_entry, sound, show_state) is some(violation) {
+    fail @note_damage(violation)
+  }
+
+  // The state is sound, so no earlier violation can excuse later damage. Testing first is faster.
+  if @interruption is not none { @interruption = none }
+  @is_damage_recorded = false
+  if check.unmet_part(method.requires, rule => pre(rule, @state, argument)) is some(unmet) {
+    evidence = Evidence { argument: show_argument(argument), state: show_state(@state) }
+    fail check.accuse(:precondition, unmet, evidence)
+  }
+
+  before = remember(@state)
+  check.admit()  // The provider may have been shut out while the evaluators ran.
   returned = check.run(() => body(edit @state, argument)) catch problem {
     // A method owes the invariant even when it fails. But if a violation stopped it, as when a
     // callback misbehaved, that came first and is the one to report.
     if problem is Violation(violation) {
       @interruption = violation
-    } else {
-      @check_invariant(method.name, :invariant, sound, show_state)
+    } else if @find_damage(check, :invariant, sound, show_state) is some(violation) {
+      fail @note_damage(violation)
     }
 
     fail problem
   }
 
-  @check_invariant(method.name, :invariant, sound, show_state)
+  if @find_damage(check, :invariant, sound, show_state) is some(violation) {
+    fail @note_damage(violation)
+  }
+
   transition = Transition { before, after: @state, argument, result: returned }
-  if @check(method.name).unmet_part(method.ensures, rule => post(rule, transition)) is some(unmet) {
+  if check.unmet_part(method.ensures, rule => post(rule, transition)) is some(unmet) {
     evidence = Evidence {
       argument: show_argument(argument),
       result: show_result(returned),
       state: show_state(@state),
     }
 
-    fail @check(method.name).accuse(:postcondition, unmet, evidence)
+    fail check.accuse(:postcondition, unmet, evidence)
   }
 
   returned
 }
 
-fn Guarded.check_invariant<Invariant: Shown, State, W: Watcher, E>(
-  edit self,
-  method_name: Str,
+// The violation to fail with, if the invariant is unmet. This leaves the edit to `note_damage`,
+// since `check` borrows from the object.
+fn Guarded.find_damage<Invariant: Shown, State, W: Watcher, E>(
+  self,
+  check: Check<W>,
   promise: Promise,
   holds: readonly fn(Invariant, State) -> Bool fails Violation | W.Failure | E allowing Monitoring,
   show: readonly fn(State) -> Text?,
-) fails Violation | W.Failure | E {
-  check = Check {
-    watcher: @watcher,
-    parties: @parties,
-    contract_place: @contract.place,
-    method_name,
-  }
-
+) -> Violation? fails Violation | W.Failure | E {
   finding = check.judge(@contract.invariant, @interruption, rule => holds(rule, @state))
   check.enforce(finding, unmet => {
     evidence = Evidence { state: show(@state) }
     if @is_damage_recorded {
-      return check.repeat(blame(@parties, check.place(), promise, unmet, evidence))
+      check.repeat(blame(@parties, check.place(), promise, unmet, evidence))
+    } else {
+      check.accuse(promise, unmet, evidence)
     }
+  }) catch violation {
+    return violation
+  }
 
-    @is_damage_recorded = W.keeps_record
-    check.accuse(promise, unmet, evidence)
-  })
+  none
 }
 
-fn Guarded.check(self, method_name: Str) -> Check<W> {
-  Check { watcher: @watcher, parties: @parties, contract_place: @contract.place, method_name }
+// Notes that a call is failing over damage, and hands its violation back. An object with no monitor
+// notes nothing, since it has no record, and has to stay equal to its copy when it's found broken.
+fn Guarded.note_damage(edit self, take violation: Violation) -> Violation {
+  if W.keeps_record and @interruption is none { @is_damage_recorded = true }
+  violation
 }
