@@ -13,7 +13,7 @@ import tasks
 import ./contracts {
   CheckedIterator, Condition, Cursor, Evidence, Excuse, Function, Guarded, Ledger, Method, Monitor,
   Monitors, NoRule, Object, Parties, Place, Promise, Role, Seen, Sequence, ShutOut, Tally,
-  Unconfirmed, Value, Violation, keep_last, snapshot,
+  Unconfirmed, Value, Violation, Watcher, keep_last, snapshot,
 }
 
 // A report blames the party who supplies what's at `place`, in favor of the other.
@@ -53,6 +53,18 @@ spec fn reports(
     and violation.promise == promise
     and violation.condition == "{condition.part_at_fault(truths)}"
     and violation.evidence == Evidence {}
+}
+
+// The violation that a pull fails with in place of a new one, if its source's answer is bad.
+spec fn repeated_by<Memory, W: Watcher>(
+  cursor: Cursor<Int, Int, Memory, W>,
+  answer: Int?,
+) -> Violation? {
+  if answer is none {
+    cursor.interruption else cursor.lasting_interruption
+  } else {
+    cursor.interruption
+  }
 }
 
 pub fn check_value(contract: Value<Int>, parties: Parties, value: Int, truths: List<Int>) -> Int {
@@ -133,11 +145,7 @@ pub fn pull_item(
 ) -> Int? {
   spec contract = old cursor.contract
   spec count = old cursor.seen.count
-  spec repeated = if answer is none {
-    old cursor.interruption else old cursor.lasting_interruption
-  } else {
-    old cursor.interruption
-  }
+  spec repeated = repeated_by(old cursor, answer)
 
   claim pulls == old pulls + 1
   claim succeeds

@@ -72,15 +72,15 @@ pub fn call_with_default(
 ) -> Candidate {
   spec before = old world.ledger
   spec is_allowed = contract.requires.is_met(pre_truths)
-  spec is_refused = is_allowed and contract.place.supplier() is :provider and is_at_limit(before)
+  spec needs_default = is_allowed and refuses(before, contract.place)
   spec is_kept = is_allowed and contract.ensures.is_met(answer.truths)
 
   claim if not is_allowed {
     fails Violation(violation) and blames_caller(violation, monitor.parties, contract.place)
   }
 
-  claim if is_refused { identical(world, old world) }
-  claim if is_refused {
+  claim if needs_default { identical(world, old world) }
+  claim if needs_default {
     if contract.ensures.is_met(default.truths) {
       succeeds and result == default
     } else {
@@ -88,7 +88,7 @@ pub fn call_with_default(
     }
   }
 
-  claim if not is_refused {
+  claim if not needs_default {
     if is_kept {
       succeeds and result == answer and gained(before, world.ledger, [])
     } else {

@@ -1,7 +1,8 @@
 // The laws of calls whose evaluator fails. A rule that can't be evaluated is never taken to be met,
 // so nothing that's unchecked is run or handed on.
 //
-// It's tests/evaluators.tests that shows that the failure comes out of each call unchanged.
+// The failure comes out unchanged, unless it's a violation that's excused. That's proved here for a
+// pull and for a method's entry, and tests/evaluators.tests tries the other checks.
 part of proved
 
 // Evaluating one of `traps` fails. Of the other rules, `truths` are those that hold.
@@ -96,13 +97,7 @@ pub fn pull_with_failing_check(
 ) -> Failure? {
   spec contract = old cursor.contract
   spec is_blamed = accuses(result, old cursor.parties, contract.place.supplier())
-
-  spec repeated = if answer is none {
-    old cursor.interruption else old cursor.lasting_interruption
-  } else {
-    old cursor.interruption
-  }
-
+  spec repeated = repeated_by(old cursor, answer)
   spec owed = if answer is none { contract.at_end } else { contract.items }
   spec does_check_fail = owed.needs_any(evaluator.traps, evaluator.truths)
   spec is_against_supplier = accuses(failure, old cursor.parties, contract.place.supplier())

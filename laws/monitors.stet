@@ -30,6 +30,11 @@ spec fn is_at_limit(ledger: Ledger) -> Bool {
     and ledger.violations.count(each => each.role is :provider) - ledger.tally.forgiven >= limit
 }
 
+// The code that's supplied at `place` mustn't be started.
+spec fn refuses(ledger: Ledger, place: Place) -> Bool {
+  place.supplier() is :provider and is_at_limit(ledger)
+}
+
 // Just these were added to the record, and nothing else moved the provider toward its limit.
 spec fn gained(before: Ledger, after: Ledger, found: [Violation]) -> Bool {
   after.violations == before.violations + found
@@ -153,7 +158,7 @@ pub fn call_monitored(
   body: Trickster,
 ) -> Witnessed {
   spec before = old world.ledger
-  spec is_refused = contract.place.supplier() is :provider and is_at_limit(before)
+  spec is_refused = refuses(before, contract.place)
   spec is_allowed = contract.requires.is_met(pre_truths)
   spec has_bad_result = body.failure is none and not contract.ensures.is_met(post_truths)
 
@@ -218,11 +223,10 @@ pub fn pull_monitored(
   spec watcher = old cursor.watcher
   spec contract = old cursor.contract
   spec before = old world.ledger
-  spec is_refused = contract.place.supplier() is :provider and is_at_limit(before)
+  spec is_refused = refuses(before, contract.place)
   spec owed = if answer is none { contract.at_end } else { contract.items }
   spec has_bad_answer = not is_refused and source.failure is none and not owed.is_met(truths)
-  spec is_repeat = old cursor.interruption is not none
-    or (answer is none and old cursor.lasting_interruption is not none)
+  spec is_repeat = repeated_by(old cursor, answer) is not none
 
   claim cursor.watcher == watcher
   claim is_refused == (result.outcome == :shut_out(watcher.parties.provider, contract.place))
@@ -300,7 +304,7 @@ pub fn enter_monitored_method(
   spec contract = old object.contract
   spec place = contract.place.method(name)
   spec before = old world.ledger
-  spec is_refused = contract.place.supplier() is :provider and is_at_limit(before)
+  spec is_refused = refuses(before, contract.place)
   spec was_sound = contract.invariant.is_met(truths.before)
   spec is_allowed = requires.is_met(truths.pre)
   spec is_repeat =
@@ -355,7 +359,7 @@ pub fn leave_monitored_method(
   spec watcher = old object.watcher
   spec contract = old object.contract
   spec before = old world.ledger
-  spec is_refused = contract.place.supplier() is :provider and is_at_limit(before)
+  spec is_refused = refuses(before, contract.place)
   spec is_interrupted = body.failure is some(:violation(report)) and result.caught.has(report)
   spec is_at_fault = not is_interrupted and not contract.invariant.is_met(truths.after)
   spec has_bad_result = body.failure is none and not ensures.is_met(truths.post)

@@ -2,7 +2,7 @@ part of contracts
 
 // What a check needs of its monitor. Each check is written once, for either kind of watcher, and
 // one that's unmonitored needs no port.
-trait Watcher: Copy + Owned {
+internal trait Watcher: Copy + Owned {
   type Failure
   const keeps_record: Bool
 

@@ -1,4 +1,6 @@
-// An evaluator's failure comes out of each checked call just as it went in.
+// With no monitor and no interruption, an evaluator's failure comes out of each checked call just
+// as it went in. The cases in which it doesn't are in excuses.tests, defaults.tests and
+// forgeries.tests.
 import contracts { Function, Method, Object, Place, Sequence, Value, Violation, rules }
 import ./fixtures/common { GaveUp, parties }
 
