@@ -1,13 +1,20 @@
 # contracts
-Run-time checks for values, callbacks, lazy sequences and stateful objects, which name the party who
-broke a promise. While every promise is kept, you get just what unchecked code would give you.
+This package checks, while a program runs, that two pieces of code keep their promises to each other,
+and it names the one that didn't. A plugin host can use it to find a faulty extension, and a test
+suite can use it to hold a container to its invariants. It checks values, functions and their
+callbacks, lazy sequences and stateful objects. While every promise is kept, you get just what
+unchecked code would give you.
 
-Add it with `stet add DIR me/contracts`, where DIR is this folder. demo/main.stet is a plugin host
-that uses it, and `stet build demo/main.stet -o tmp/demo` builds that.
+Add it to your project with `stet add DIR me/contracts`, where DIR is this folder. demo/main.stet is a
+plugin host that uses it, and `stet build demo/main.stet -o tmp/demo` builds that.
 
 ## A first contract
-A contract is plain data that only names its rules. You pass the code that evaluates them to each
-checked call, which returns the body's result or fails with a `Violation`.
+A contract is between two parties. The *provider* implements something, and the *client* uses it. The
+contract is plain data that only names its rules. Each checked call is also passed an *evaluator*,
+which is the code that says whether a rule holds, and the *body*, which is the code to be checked. It
+returns the body's result, or fails with a `Violation` that blames whoever supplied the bad value.
+
+Save this program as src/main.stet, and run it with `stet run`.
 ```stet
 import me/contracts { Function, Parties, Place, Violation, rules, shown }
 
@@ -36,25 +43,27 @@ fn checked_root(number: Int, body: fn(Int) -> Int) -> Int fails Violation {
   )
 }
 
-expect checked_root(10, n => n.isqrt()) == 3
-expect checked_root(-1, n => n.isqrt()) fails Violation { culprit: "app", .. }
-expect checked_root(10, n => n / 2) fails Violation { culprit: "math", .. }
+fn report(number: Int, body: fn(Int) -> Int) -> Text {
+  answer = checked_root(number, body) catch violation { return "{violation}" }
+  "the root of {number} is {answer}"
+}
+
+fn main() {
+  Console.print(report(10, n => n.isqrt()))
+  Console.print(report(-1, n => n.isqrt()))
+  Console.print(report(10, n => n / 2))
+}
 ```
-The last of those prints as:
+The first call keeps the contract. In the second, the app passes a bad argument, so the body never
+runs. In the third, the body gives a wrong answer. So the program prints this:
+```text
+the root of 10 is 3
+app broke a promise to math at root: precondition non_negative isn't met
+math broke a promise to app at root: postcondition not_too_large isn't met (result: 5)
+```
 
-    math broke a promise to app at root: postcondition not_too_large isn't met (result: 5)
-
-A `Violation` also has each part of that as a field. It only includes the values involved if you
-pass a `show` function, such as `shown`.
-
-It always prints as one line. A line feed, a carriage return or a tab anywhere in it prints as `\n`,
-`\r` or `\t`. Any other character from U+0000 to U+001F or U+007F to U+009F, and U+2028 and U+2029,
-prints like `\u{1b}`. The rest print as they are, even backslashes. Its fields and its JSON keep the
-exact text, so a program should read those.
-
-Contracts and violations can be compared, and written as JSON. Give your rule type a line such as
-`RootPre is Json`, and write a contract with `json.encode_deep`. Read one with `json.decode_strict`,
-since `json.decode` skips a misspelled `requires`, and so leaves that condition unchecked.
+## Contracts and violations
+There are five kinds of contract.
 
 | Contract | It's checked by | Its conditions |
 |-|-|-|
@@ -67,12 +76,26 @@ since `json.decode` skips a misspelled `requires`, and so leaves that condition 
 A condition is `:rule(r)`, `:always`, `:all_of([…])`, `:any_of([…])`, `:opposite(c)` or
 `:when(premise, consequence)`, and `rules([…])` asks for all of some rules. If you leave a condition
 and its rule type out of a contract, leave its evaluator out of the call. Evaluators are `readonly`,
-so they can't edit your variables.
+so they can't edit your variables. If a body, a source or an evaluator fails, its failure comes out
+of the checked call unchanged, except where the sections below say otherwise.
+
+A `Violation` has each part of its report as a field, such as `culprit`. It only includes the values
+involved if you pass a `show` function, such as `shown`.
+
+A violation always prints as one line. A line feed, a carriage return or a tab anywhere in it prints as `\n`,
+`\r` or `\t`. Any other character from U+0000 to U+001F or U+007F to U+009F, and U+2028 and U+2029,
+prints like `\u{1b}`. The rest print as they are, even backslashes. Its fields and its JSON keep the
+exact text, so a program should read those.
+
+Contracts and violations can be compared, and written as JSON. Give your rule type a line such as
+`RootPre is Json`, and write a contract with `json.encode_deep`. Read one with `json.decode_strict`,
+since `json.decode` skips a misspelled `requires`, and so leaves that condition unchecked.
 
 ## Callbacks and blame
 Each contract's `Place` says where it sits in the interface, and that decides who's blamed. So you
-pass the same `Parties` everywhere. `.argument(name)` swaps the roles, while `.result(name)`,
-`.item(name)` and `.method(name)` keep them. Any kind of contract can sit at any place.
+pass the same `Parties` everywhere. The party who supplies what's at a place is its *supplier*, which
+at first is the provider. `.argument(name)` swaps the roles, while `.result(name)`, `.item(name)` and
+`.method(name)` keep them. Any kind of contract can sit at any place.
 
 | A function at | A bad argument blames | A bad result blames |
 |-|-|-|
@@ -168,9 +191,12 @@ expect balance_after(30) == 70
 expect balance_after(-5) fails Violation { culprit: "teller", .. }
 expect balance_after(101) fails Violation { culprit: "bank", promise: :invariant, .. }
 ```
-A method that fails still owes the invariant, unless a violation stopped it, as when its callback
-gives a bad answer. The object then keeps that violation in `interruption`. Each later call that finds
-the invariant unmet fails with it again, and the first to find the invariant met forgets it. An object
+The invariant is checked before and after each body, so a broken object runs no more of them. A
+method that fails still owes the invariant, and breaking it is reported in place of that failure.
+
+It's different if a violation stopped the method, as when its callback gives a bad answer. That
+violation comes out, and the object keeps it in `interruption`. Each later call that finds the
+invariant unmet fails with it again, and the first to find the invariant met forgets it. An object
 that was broken in any other way blames its supplier.
 
 An evaluator may make checks of its own. Wherever an unmet condition would repeat an interruption, in
@@ -227,8 +253,34 @@ records until it ends. Using a monitor under any other panics. A program that ma
 add `may use tasks` to this package's entry in its package.stet, since that's where each gets a key
 that nobody can forge.
 
+**In a long-running host, watch the totals.** A record can't be drained, even by `readmit`, and each
+call of `violations` copies all of it. `total` takes the same time however long the record is.
+
 **Hand the plugin only closures.** Whoever holds a monitor, or a monitored cursor or object, chooses
-the evaluators, and so can have anyone blamed. An evaluator may make monitored checks itself.
+the evaluators, and so can have anyone blamed.
+
+An evaluator may make monitored checks itself, though it's `readonly`. If you write a wrapper that
+takes such an evaluator, declare it `allowing Monitoring`, as this one does.
+```stet
+import me/contracts {
+  Ledgers, Monitor, Monitoring, Monitors, Parties, Place, ShutOut, Unconfirmed, Value, Violation,
+}
+
+const width = Value<Text> { place: Place("width"), meets: :rule("valid") }
+
+fn checked_width(
+  monitor: Monitor,
+  columns: Int,
+  is_valid: readonly fn(Int) -> Bool fails Violation | Unconfirmed | ShutOut allowing Monitoring,
+) -> Int {
+  monitor.check(width, columns, (_, given) => is_valid(given))
+}
+
+test "a wrapper's evaluator makes a monitored check" with Monitors = Ledgers() {
+  monitor = Monitor(Parties { provider: "plugin", client: "host" })
+  expect checked_width(monitor, 80, n => monitor.check(width, n, (_, m) => m > 0) < 100) == 80
+}
+```
 
 A monitored check can fail in two more ways. Both are ordinary failures, which blame nobody, aren't
 recorded and excuse no broken invariant. They print on one line, as violations do.
@@ -301,117 +353,61 @@ write `default: some(none)`. For a function with no result, `default: ()` skips 
   stopped a source, no unmet end in that pass is a new offense, whatever its cause.
 - **An excuse only reaches one monitor.** If an interrupted object or sequence has no monitor, or its
   evaluator checks under another, those checks are still recorded.
-- **Only so many excuses are told apart at once.** One `Ledgers` has 64 levels for the evaluators that
+- **Only so many excuses are told apart at once.** One `Ledgers` has 64 depths for the evaluators that
   are excusing a party. Those with the same monitor and role share one, and a nested one takes a deeper
   one. Once they run out, the rest share the last, and each other's excuses. Tasks that are in no such
-  evaluator are unaffected. Two `Ledgers` can mistake each other's levels, so an evaluator's checks
-  should be under its own.
+  evaluator are unaffected.
+- **A plugin with `Ledgers` of its own can go unrecorded.** Two `Ledgers` can mistake each other's
+  depths. Suppose that a plugin offends while it judges a default under its own, and the host's monitor
+  is excusing it in another task just then. That offense can be left out of the host's record, so that
+  the plugin's total is 0 in place of 1, and it comes no closer to its limit.
+- **A very deep condition can panic.** Conditions are evaluated by recursion, so one that's nested many
+  thousands deep can overflow the stack.
 
 ## What's proved
-**Conditions and places**
-- Conditions follow Boolean logic, and `rules` asks for all of its rules.
-- The provider supplies what's at a new place. The supplier swaps at each `.argument`, and at no
-  other step. Each step is added to the end of the path, under the name that it was given.
+The proofs are in proved.stet and laws/, and on the functions of src/. They cover every contract,
+whichever of its rules hold, for calls that return. They use Ints for rules and values, `keep_last` and
+`snapshot` for remembering, and evaluators that always give the same answer to the same question. None
+covers a violation inside a bare `E`.
 
-**Checked calls, with no monitor**
-- `check`, `guard`, `pull` and both `call`s succeed exactly when their conditions are met, and then
-  hand on the value, item or result unchanged.
-- Otherwise they blame the caller for a precondition, and the supplier for anything else, unless an
-  interrupted object or sequence repeats its violation.
-- A new report has the place and the promise that were broken, with an item's position. It names the
-  part of the condition that's at fault, and that part really is unmet. It holds no values if no
-  `show` function was passed.
-- A printed violation holds no control character, line separator or paragraph separator, whatever is
-  in its fields.
-- A body runs exactly once, on the argument given, unless its precondition fails or its object is
-  already broken. Then it never runs, and nor does a method's `remember`.
-- Each `pull` calls its source exactly once. It remembers an accepted item once, and a rejected one
-  never. Its rules see the true count and, with `keep_last`, the last item that wasn't rejected. With
-  `snapshot`, a method's postcondition sees the true prior state.
-- `over` pulls nothing. Each `next` calls the source exactly once, and ends just as `pull` would,
-  with rules that look at the item, the count and the memory.
+**With no monitor:**
+- Conditions follow Boolean logic, and the roles swap at each `.argument` and at no other step.
+- If the code that you pass doesn't fail, a checked call succeeds exactly when its conditions are met,
+  and then hands on its value unchanged.
+- Otherwise it blames the caller for a precondition, and the supplier for anything else, unless it
+  repeats an interruption. A new report names the place, the promise and a part that really is unmet.
+- A body runs once, or never if its precondition is unmet or its object is broken. Each pull calls its
+  source once, and so does a direct call of a checked iterator's `next`.
+- A violation that comes out of a body or a source is passed on whole, so it keeps its culprit.
+- In place of blaming its supplier, an interrupted object repeats its violation until a call finds it
+  sound, and an interrupted sequence repeats its latest until an item is accepted. Once the other party
+  has interrupted a pass, an unmet end only ever repeats an interruption.
+- If an evaluator fails, so does its call, and no body runs after that.
 
-**Failures and callbacks, with no monitor**
-- Any violation that comes out of a function's body, a method's body or a source is passed on whole,
-  so a callback's violation keeps its culprit. That body or source isn't called again, and a failed
-  source leaves its cursor's count and memory as they were.
-- The same goes for any other failure, except that a method still owes the invariant. If it left
-  that broken, its supplier is blamed instead.
-- After a violation stops a method's body, every call that finds the object broken fails with that
-  same violation, and runs no body. That holds until a call finds it sound, however many come first,
-  and even if their evaluators fail.
-- After a violation stops a source, every pull that finds a bad item or end fails with the latest
-  such violation, until an item is accepted. That it outlasts a failed evaluator is only tested.
-- Once the other party's violation has stopped a source, a bad end only ever repeats a violation that
-  stopped that source, however many pulls come between.
-- Once a call has found an object sound, no earlier violation is repeated. Unless a new one stops a
-  body, later calls that find it broken blame its supplier.
-- In a call with a callback that's handed a callback of its own, a broken promise always fails the
-  call, and a party that kept all of its own is never the culprit. That's if neither party catches a
-  violation or makes one up.
-- If a condition needs a rule whose evaluator fails, the call fails, and no body runs after that. A
-  rule that comes after the answer is known can't make it fail.
-- If a good item couldn't be checked, its supplier isn't blamed for that at the next pull.
-- In a pass that isn't interrupted, an item is remembered just if its pull doesn't blame its supplier,
-  whatever its evaluator fails with. In any pass, an evaluator's failure rejects the item just if it's
-  a violation with the supplier's name and role.
-- Where an unmet invariant, item or end would repeat a violation, an evaluator that fails with one
-  against the supplier has it repeated too. Any other failure of that evaluator comes out unchanged.
+**With a monitor,** the proofs are for one task at a time, evaluators that neither fail nor make
+checks, and a body or a source that makes one check, or none if the call has a default:
+- Each new offense is recorded once, caught or not, and nothing else is. The totals count the record.
+- A violation only gets out of a body or a source if the monitor found an equal one while that code ran.
+- A pull, or a call with no default, is refused before it starts a shut-out provider's code. Only the
+  provider's violations since it was last readmitted count toward the limit.
+- A call with a good argument that would be refused returns its default just if that meets the
+  postcondition, and records nothing. A default never replaces the result or the failure of a body.
 
-**Monitors**, for one task at a time, with evaluators that neither fail nor make checks. The body or
-source in these proofs makes one monitored check, catches its violation, and then returns or fails
-with anything.
-- A check adds each new offense to the end of the record once, caught or not, and adds nothing else.
-  Damage that was already reported isn't added again. The totals are the record's counts by role.
-- A violation that comes out of a body or a source passes on if the monitor found an equal one while
-  that code ran. Any other becomes `Unconfirmed`, and excuses no broken invariant.
-- An interrupted cursor or object only repeats a violation that's in the record.
-- A pull, or a call with no default, is refused if the provider supplies it and is at its limit, and
-  its body or source then doesn't run. Otherwise that code runs just when it would with no monitor.
-- Only the provider's violations since its last readmission count toward the limit. Readmitting keeps
-  the record and the totals.
-- `Unconfirmed` and `ShutOut` print with no control character, line separator or paragraph separator.
+**Either way,** a violation, an unconfirmed report and a refusal each print with no control character,
+line separator or paragraph separator.
 
-Under a monitor, only `check` is proved to blame the right party. For a function, a sequence or an
-object, that's only tested. So is `Ledgers`, which finds and updates each monitor's record, since the
-proofs use a stand-in that holds just one.
+## What's only tested
+- Under a monitor, it's only tested that a function, a sequence or an object blames the right party,
+  and that a `check`, a pull or a method hands on its value unchanged.
+- `Ledgers` is only tested, since the proofs use a stand-in that holds one record. So are several
+  monitors, several tasks, checks that are nested deeper, and evaluators that fail or make checks under
+  a monitor.
+- It's only tested that an excused violation isn't recorded, and which tasks an excuse reaches.
+- It's only tested that an evaluator's failure comes out unchanged, other than in a pull or on a
+  method's entry, and that a sequence's interruption outlasts such a failure.
+- The order of a method's checks is only tested, and so is a checked iterator's `next` where generic
+  code or a `for` loop calls it.
+- So are other types, other ways to remember, `show` functions, the wording of reports, JSON and
+  `into_state`, and that the compiler refuses any unchecked edit of a guarded state or a cursor.
 
-**Defaults**, with evaluators that neither fail nor make checks, and a body that makes no checks
-- Whatever other tasks do, a call that succeeds returns its body's result if that ran, and otherwise
-  its default. Either one meets the postcondition.
-- If a body fails, so does its call. A refusal or a failure of the body's own comes out unchanged.
-- The postcondition is never evaluated if the precondition is unmet.
-- For one task at a time, a call with a good argument that would be refused returns its default if
-  that meets the postcondition, and is otherwise refused. Either way, nothing is recorded and nobody
-  is readmitted.
-- For one task at a time, a default doesn't hide a broken promise. A bad argument blames the caller,
-  even while the provider is shut out, and a bad result is still a violation. Each is recorded once.
-
-**Where the proofs stop.** They're in proved.stet and laws/, and on the functions of src/. They cover
-every contract, whichever of its rules hold, for calls that return. They're checked with Ints for
-rules and values, with `keep_last` and `snapshot` for remembering, and with evaluators that always
-give the same answer to the same question. Bodies and sources fail with a declared `Violation` or
-with one sample type, so a violation inside a bare `E` isn't covered (see Objects).
-
-**These are only tested:**
-- that a monitor doesn't record an excused violation, so that the checks on a default add nothing to
-  the provider's total; that a call is refused if one comes out of `post`; and which tasks an excuse
-  reaches;
-- monitored checks that are nested deeper, made by evaluators or made in several tasks at once; an
-  evaluator's made-up report; that a call with no default that's refused on entry runs no evaluator;
-  that a monitored `check`, `pull` or method hands on its value unchanged; and that monitors are kept
-  apart;
-- that a default doesn't replace an evaluator's failure, and is returned if the provider is shut out
-  while `pre` runs;
-- a checked iterator's `next` where generic code or a `for` loop calls it;
-- other types, and other ways to remember;
-- that an evaluator's failure comes out unchanged, other than in a pull or on a method's entry, and
-  what happens when both a method and its invariant's evaluator fail;
-- that an object never repeats a violation that came from an evaluator, and not from a body;
-- the order of a method's checks, and that its `pre` and `post` never see a broken state;
-- `show` functions, the wording of printed conditions and reports, how each character is escaped,
-  JSON and `into_state`;
-- that the compiler refuses to edit a guarded state or a cursor except by a checked call.
-
-Conditions are evaluated by recursion, so one that's nested many thousands deep can overflow the
-stack, which is a panic.
+Don't take anything else on this page to be proved.
