@@ -127,6 +127,8 @@ test "a plugin can't hide an offense in the evaluator of an interrupted object o
   expect monitor.violations() == [not_allowed]
 }
 
+// The checks in `post` stay under the caller's Ledgers, as a host's callback would. stet warns of
+// that, but it's what this is for.
 fn judge_under_own_ledgers(post: readonly fn() -> Bool allowing Monitoring) -> Int {
   with Monitors = Ledgers() { judge(Monitor(parties, limit: 0), post) }
 }
