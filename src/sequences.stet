@@ -76,7 +76,7 @@ pub fn Cursor.pull<ItemRule: Shown, EndRule: Shown, Memory, W: Watcher, Item, E>
   source: fn() -> Item? fails Violation | W.Failure | E,
   show: readonly fn(Item) -> Text? = hidden,
 ) -> Item? fails Violation | W.Failure | E {
-  check = @check()
+  check = @check_for_pull()
   check.admit()
   answer = check.run(source) catch problem {
     if problem is Violation(violation) { @interrupt(violation) }
@@ -92,7 +92,7 @@ pub fn Cursor.pull<ItemRule: Shown, EndRule: Shown, Memory, W: Watcher, Item, E>
   item
 }
 
-fn Cursor.check(self) -> Check<W> {
+fn Cursor.check_for_pull(self) -> Check<W> {
   Check { watcher: @watcher, parties: @parties, contract_place: @contract.place }
 }
 
@@ -110,7 +110,7 @@ fn Cursor.check_end<ItemRule, EndRule: Shown, Memory, W: Watcher, E>(
     Seen<Memory>,
   ) -> Bool fails Violation | W.Failure | E allowing Monitoring,
 ) fails Violation | W.Failure | E {
-  check = @check()
+  check = @check_for_pull()
   repeated = @interruption else @lasting_interruption
   finding = check.judge(@contract.at_end, repeated, rule => holds(rule, @seen))
   check.enforce(finding, unmet => check.accuse(:end(@seen.count), unmet, Evidence {}))
@@ -127,7 +127,7 @@ fn Cursor.check_item<ItemRule: Shown, EndRule, Memory, W: Watcher, Item, E>(
   remember: readonly fn(edit Memory, Item),
   show: readonly fn(Item) -> Text?,
 ) fails Violation | W.Failure | E {
-  check = @check()
+  check = @check_for_pull()
   finding = check.judge(
     @contract.items,
     @interruption,
@@ -136,23 +136,23 @@ fn Cursor.check_item<ItemRule: Shown, EndRule, Memory, W: Watcher, Item, E>(
     // Unless the evaluator blames the supplier, it may be a good item, and if it were forgotten,
     // the supplier could be blamed for the gap.
     is_rejected = problem is Violation(found) and check.is_against_supplier(found)
-    @seen.add(item, is_rejected, remember)
+    @seen.count_and_remember(item, is_rejected, remember)
     fail problem
   }
 
   check.enforce(finding, unmet => {
     check.accuse(:item(@seen.count), unmet, Evidence { value: show(item) })
   }) catch violation {
-    @seen.add(item, is_rejected: true, remember)
+    @seen.count_and_remember(item, is_rejected: true, remember)
     fail violation
   }
 
   if @interruption is not none { @interruption = none }  // Testing first is faster.
-  @seen.add(item, is_rejected: false, remember)
+  @seen.count_and_remember(item, is_rejected: false, remember)
 }
 
 // Even a rejected item is counted, so that later ones are given their true positions.
-fn Seen.add<Memory, Item>(
+fn Seen.count_and_remember<Memory, Item>(
   edit self,
   item: Item,
   is_rejected: Bool,
